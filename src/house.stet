@@ -1,0 +1,77 @@
+// The house: its rooms, their boards and sleepers, and what can be heard where.
+import ./rhythm { Beat, Loudness, Rhythm }
+
+pub const floor_count = 3
+pub const room_count = 2 * floor_count
+pub const boards_per_room = 6
+
+// Floors are counted down from the attic. Each has two rooms, side by side.
+pub type Floor = Int where 0 <= it < floor_count
+pub type Side = a | b
+pub type RoomId = Int where 0 <= it < room_count
+
+// A room's boards are counted from the end that's nearer to the attic.
+pub type Column = Int where 0 <= it < boards_per_room
+pub data Board { room: RoomId, column: Column }
+
+pub table Sleeper | title: Str {
+  grandpa         | "Grandpa"
+  nana            | "Nana"
+  uncle           | "Uncle"
+  auntie          | "Auntie"
+  mum             | "Mum"
+  dad             | "Dad"
+  cook            | "Cook"
+  rover           | "Rover"
+}
+
+pub data Room { creaks: [Loudness; boards_per_room], sleeper: Sleeper, rhythm: Rhythm }
+pub data House { rooms: [Room; room_count] }
+
+pub fn room_at(floor: Floor, side: Side) -> RoomId { 2 * floor + Int(side) }
+
+// Whether two rooms share a wall, or one is directly above the other.
+fn adjoins(one: RoomId, other: RoomId) -> Bool {
+  (one / 2 - other / 2).abs() + (one % 2 - other % 2).abs() == 1
+}
+
+// The combined snoring in a room: its own sleeper's, and half of each one's in an adjoining room.
+pub fn House.snoring(self, room: RoomId, beat: Beat) -> Int {
+  claim result == combined_snoring(self, room, beat)
+
+  var total: Int = @rooms[room].rhythm.snore(beat)
+  for other in 0..room_count {
+    if adjoins(room, other) { total += @rooms[other].rhythm.snore(beat) / 2 }
+  }
+
+  total
+}
+
+// The same sum for claims, with each neighbor named.
+pub spec fn combined_snoring(house: House, room: RoomId, beat: Beat) -> Int {
+  own = house.rooms[room].rhythm.snore(beat)
+  beside = house.rooms[if room % 2 == 0 { room + 1 } else { room - 1 }].rhythm.snore(beat)
+  above = if room >= 2 { house.rooms[room - 2].rhythm.snore(beat) } else { 0 }
+  below = if room + 2 < room_count { house.rooms[room + 2].rhythm.snore(beat) } else { 0 }
+  own + beside / 2 + above / 2 + below / 2
+}
+
+pub fn House.creak(self, board: Board) -> Loudness { @rooms[board.room].creaks[board.column] }
+
+// Whether a step onto this board on this beat is heard.
+pub fn House.hears(self, board: Board, beat: Beat) -> Bool {
+  claim result
+    == (@rooms[board.room].creaks[board.column] > combined_snoring(self, board.room, beat))
+
+  @creak(board) > @snoring(board.room, beat)
+}
+
+// The house after a nudge to the sleeper in this room.
+pub fn House.nudged(self, room: RoomId) -> House {
+  claim result.rooms[room] == Room { ..@rooms[room], rhythm: @rooms[room].rhythm.delayed() }
+  claim every other in 0..room_count { other == room or result.rooms[other] == @rooms[other] }
+
+  var rooms = @rooms
+  rooms[room].rhythm = rooms[room].rhythm.delayed()
+  House { rooms }
+}
