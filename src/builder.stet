@@ -1,0 +1,54 @@
+// Builds a house from a seed.
+//
+// Each floor offers a choice. In its steady room every board creaks, but that room's own sleeper
+// can cover any of them, so there's always a way through. Its tricky room has softer boards, apart
+// from one that needs two snores at once.
+import arrays
+import random { Rng }
+import ./house { House, Room, Sleeper, boards_per_room, floor_count, room_count }
+import ./rhythm { Cycle, Loudness, Rhythm }
+
+pub fn build_house(seed: Int) -> House {
+  var rng = random.new(seed)
+  sleepers = rng.sample(Sleeper.all, room_count)
+  cycles = rng.sample([4, 5, 6, 7, 8, 9], room_count)
+  tricky_rooms = List.filled_by(floor_count, floor => 2 * floor + rng.below(2))
+
+  House {
+    rooms: arrays.filled_by(room => {
+      rhythm = random_rhythm(edit rng, cycles[room])
+      creaks = if tricky_rooms.has(room) {
+        tricky_creaks(edit rng, rhythm.volume)
+      } else {
+        random_creaks(edit rng, 1, rhythm.volume)
+      }
+
+      Room { creaks, sleeper: sleepers[room], rhythm }
+    }),
+  }
+}
+
+fn random_rhythm(edit rng: Rng, cycle: Cycle) -> Rhythm {
+  Rhythm {
+    cycle,
+    length: rng.between(cycle.ceil_div(3), cycle.ceil_div(2)),
+    volume: rng.between(3, 5),
+    start: rng.below(cycle),
+  }
+}
+
+fn random_creaks(
+  edit rng: Rng,
+  softest: Loudness,
+  loudest: Loudness,
+) -> [Loudness; boards_per_room] {
+  var creaks: [Loudness; boards_per_room] = [0; boards_per_room]
+  for edit creak in creaks { creak = rng.between(softest, loudest) }
+  creaks
+}
+
+fn tricky_creaks(edit rng: Rng, volume: Loudness) -> [Loudness; boards_per_room] {
+  var creaks = random_creaks(edit rng, 0, 2)
+  creaks[rng.below(boards_per_room)] = volume + 1
+  creaks
+}
