@@ -1,0 +1,110 @@
+// The race: two children on one clock, whose turns overlap.
+import ./course { Move, Outcome, Place }
+import ./house { House, RoomId }
+import ./rhythm { Beat }
+
+pub const beats_per_turn = 4
+
+// One child chooses when the other is halfway through a turn, and so can be caught in midstride.
+pub const beats_between_choices = beats_per_turn / 2
+
+pub type Who = player | rival
+pub type Route = [Move; beats_per_turn]
+pub type Action = creep(Route) | nudge(RoomId)
+pub type Ending = won_by(Who) | tie
+
+// The plan is the moves that the child has committed to and not yet made, one for each beat.
+pub data Child { place: Place = Place {}, plan: List<Move> = [] }
+pub data Event { who: Who, beat: Beat, outcome: Outcome }
+
+// The beat is the next one to be played.
+pub data Race { house: House, beat: Beat = 0, player: Child = Child {}, rival: Child = Child {} }
+
+pub fn Who.other(self) -> Who {
+  if self is :player { :rival } else { :player }
+}
+
+pub fn Race.child(self, who: Who) -> Child {
+  if who is :player { @player } else { @rival }
+}
+
+pub fn Race.chooser(self) -> Who {
+  if @beat % beats_per_turn == 0 { :player } else { :rival }
+}
+
+pub fn Race.ending(self) -> Ending? {
+  match (@player.place.is_home(), @rival.place.is_home()) {
+    (true, true) => :tie
+    (true, false) => :won_by(:player)
+    (false, true) => :won_by(:rival)
+    (false, false) => none
+  }
+}
+
+// Takes the chooser's action, and plays on until the other child's choice or the end of the race.
+pub fn Race.play(edit self, action: Action) -> List<Event> {
+  // Only a nudge changes the snoring, so until then any forecast holds.
+  claim @house == match action {
+    :creep(_) => old @house
+    :nudge(room) => (old @house).nudged(room)
+  }
+
+  // A route that the forecast covers isn't heard, either now or during the other child's turn,
+  // unless that turn is a nudge.
+  spec before = old self
+  claim every who: Who {
+    if action is :creep(route)
+        and is_covered(
+          before.house,
+          before.child(who).place,
+          if who == before.chooser() { route[..] } else { before.child(who).plan[..] },
+          before.beat,
+        ) {
+      not was_heard(result, who) and @is_safe(who)
+    }
+  }
+
+  edit child = if @chooser() is :player { @player } else { @rival }
+  match action {
+    :creep(route) => child.plan = copy route[..]
+    :nudge(room) => @house = @house.nudged(room)
+  }
+
+  first_events = @play_beat()
+  if @ending() is none { first_events + @play_beat() } else { first_events }
+}
+
+fn Race.play_beat(edit self) -> List<Event> {
+  beat = @beat
+  @beat += 1
+  [
+    Event { who: :player, beat, outcome: @player.advance(@house, beat) },
+    Event { who: :rival, beat, outcome: @rival.advance(@house, beat) },
+  ]
+}
+
+// Makes the plan's next move. A child who is heard loses the rest of the plan.
+pub fn Child.advance(edit self, house: House, beat: Beat) -> Outcome {
+  if @plan.is_empty() { return :stayed }
+
+  outcome = @place.attempt(@plan.remove(0), house, beat)
+  @place = @place.after(outcome)
+  if outcome is :heard(_) { @plan.clear() }
+  outcome
+}
+
+// Whether none of these moves would be heard, if the first were made on this beat.
+pub spec fn is_covered(house: House, from: Place, moves: [Move], beat: Int) -> Bool {
+  move = moves.first() else return true
+  now = Beat.of(beat) else return false
+  outcome = from.attempt(move, house, now)
+  outcome is not :heard(_) and is_covered(house, from.after(outcome), moves[1..], beat + 1)
+}
+
+pub spec fn Race.is_safe(self, who: Who) -> Bool {
+  is_covered(@house, @child(who).place, @child(who).plan, @beat)
+}
+
+pub spec fn was_heard(events: [Event], who: Who) -> Bool {
+  any event in events { event.who == who and event.outcome is :heard(_) }
+}
