@@ -8,6 +8,9 @@ pub const beats_per_turn = 4
 // One child chooses when the other is halfway through a turn, and so can be caught in midstride.
 pub const beats_between_choices = beats_per_turn / 2
 
+// Both children know the snoring this far ahead.
+pub const forecast_beats = 3 * beats_per_turn
+
 pub type Who = player | rival
 pub type Route = [Move; beats_per_turn]
 pub type Action = creep(Route) | nudge(RoomId)

@@ -1,0 +1,60 @@
+// Searches the future snores for ways through the house.
+import arrays
+import ./course { Move, Place, finish_distance }
+import ./house { House }
+import ./race { Route, beats_per_turn, is_covered }
+import ./rhythm { Beat }
+
+const all_moves = [Move.wait, Move.step(:a), Move.step(:b)]
+const all_routes = list_all_routes()
+
+// A route that the forecast covers, and where it leads.
+pub data QuietRoute { route: Route, end: Place }
+
+fn list_all_routes() -> List<Route> {
+  List.filled_by(all_moves.size.pow(beats_per_turn), number => {
+    arrays.filled_by(at => all_moves[number / all_moves.size.pow(at) % all_moves.size])
+  })
+}
+
+// Every turn that can start here on this beat without being heard. Standing still is one of them.
+pub fn quiet_routes(house: House, from: Place, beat: Beat) -> List<QuietRoute> {
+  claim every found in result { is_covered(house, from, found.route, beat) }
+
+  var found = List<QuietRoute>()
+  for route in all_routes {
+    if quiet_end(house, from, route, beat) is some(end) { found.push(QuietRoute { route, end }) }
+  }
+
+  found
+}
+
+// Where the moves lead, or none if one of them would be heard.
+fn quiet_end(house: House, from: Place, moves: [Move], beat: Beat) -> Place? {
+  claim (result is not none) == is_covered(house, from, moves, beat)
+
+  move = moves.first() else return from
+  outcome = from.attempt(move, house, beat)
+  if outcome is :heard(_) { return none }
+  quiet_end(house, from.after(outcome), moves[1..], beat + 1)
+}
+
+// The greatest distance that quiet moves can reach before the beat `until`. Each beat to spare
+// after getting home counts as one more step, so that sooner is better.
+pub fn furthest_reach(house: House, from: Place, beat: Beat, until: Beat) -> Int {
+  var places: List<Place> = [from], furthest = from.distance
+  for now in beat..until {
+    if furthest == finish_distance { return finish_distance + until - now }
+
+    // A child can always wait, so a place that's been reached stays in the list.
+    for place in copy places {
+      for move in all_moves {
+        :quiet(onto) = place.attempt(move, house, now) else continue
+        places.push_unique(onto)
+        furthest = max(furthest, onto.distance)
+      }
+    }
+  }
+
+  furthest
+}
