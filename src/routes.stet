@@ -1,8 +1,8 @@
 // Searches the future snores for ways through the house.
 import arrays
 import ./course { Move, Place, finish_distance }
-import ./house { House }
-import ./race { Route, beats_per_turn, is_covered }
+import ./house { House, RoomId, room_count }
+import ./race { Race, Route, beats_per_turn, is_covered }
 import ./rhythm { Beat }
 
 const all_moves = [Move.wait, Move.step(:a), Move.step(:b)]
@@ -27,6 +27,22 @@ pub fn quiet_routes(house: House, from: Place, beat: Beat) -> List<QuietRoute> {
   }
 
   found
+}
+
+// The rooms whose sleeper the chooser could nudge, to have the other child heard in midstride.
+// There are none if that child is going to be heard anyway.
+pub fn exposing_nudges(race: Race) -> List<RoomId> {
+  other = race.child(race.chooser().other())
+  if quiet_end(race.house, other.place, other.plan, race.beat) is none { return [] }
+
+  var rooms = List<RoomId>()
+  for room in 0..room_count {
+    if quiet_end(race.house.nudged(room), other.place, other.plan, race.beat) is none {
+      rooms.push(room)
+    }
+  }
+
+  rooms
 }
 
 // Where the moves lead, or none if one of them would be heard.
