@@ -1,0 +1,52 @@
+// Reads a line that the player typed.
+import ./course { Move }
+import ./house { House, RoomId }
+import ./race { Action, Route, beats_per_turn }
+
+pub type Command = act(Action) | look | help | quit
+
+pub table Mistake | message: Str {
+  unknown         | "I didn't follow that. Type moves such as aa.b, or help."
+  too_many_moves  | "A turn has only four beats, so give four moves at most."
+  unknown_sleeper | "Nudge whom? Name one of the sleepers on the chart."
+}
+
+pub fn parse_command(line: Str, house: House) -> Command {
+  lowered = line.lower_ascii()
+  words = lowered.words().list()
+  match words {
+    [] | ["look"] => :look
+    ["help"] | ["?"] => :help
+    ["quit"] | ["q"] => :quit
+    else => :act(parse_action(words, house))
+  }
+}
+
+fn parse_action(words: [Str], house: House) -> Action {
+  match words {
+    ["nudge", name] => :nudge(find_sleeper(name, house))
+    ["nudge", ..] => fail Mistake.unknown_sleeper
+    else => :creep(parse_route(words.join("")))
+  }
+}
+
+fn find_sleeper(name: Str, house: House) -> RoomId {
+  house.rooms.find_where(room => room.sleeper.name == name) else fail Mistake.unknown_sleeper
+}
+
+// The child waits for any beats that are left over.
+fn parse_route(keys: Str) -> Route {
+  moves = keys.bytes.map(key => parse_move(key) else fail Mistake.unknown)
+  if moves.size > beats_per_turn { fail Mistake.too_many_moves }
+
+  var route = [Move.wait; beats_per_turn]
+  for at, move in moves { route[at] = move }
+  route
+}
+
+table parse_move(key: u8) -> Move? {
+  'a'  => :step(:a)
+  'b'  => :step(:b)
+  '.'  => :wait
+  else => none
+}

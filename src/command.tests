@@ -1,0 +1,22 @@
+import ./fixtures { silent_house }
+
+fn parse(line: Str) -> Command { parse_command(line, silent_house(0)) }
+
+test "moves may have spaces and capitals, and are filled out with waits" {
+  expect parse(each("a.b", "a.b.", " A . B ")) == :act(:creep([:step(:a), :wait, :step(:b), :wait]))
+}
+
+test "a nudge names a sleeper who is in this house" {
+  expect parse("Nudge  Uncle") == :act(:nudge(2))
+  expect parse(each("nudge", "nudge rover", "nudge mum dad")) fails :unknown_sleeper
+}
+
+test "a slip isn't taken for a move" {
+  expect parse("aaaaa") fails :too_many_moves
+  expect parse(each("aac", "backwards", "é", "quit now")) fails :unknown
+  expect parse(each("", "  ")) == :look
+}
+
+test "any line is either a command or a mistake" (line: Text) {
+  _ = parse(line) catch mistake { expect not mistake.message.is_empty() }
+}
