@@ -96,6 +96,13 @@ pub fn Child.advance(edit self, house: House, beat: Beat) -> Outcome {
   outcome
 }
 
+// What would come of each move in the plan, up to the first that's heard.
+pub fn Child.rehearse(self, house: House, beat: Beat) -> List<Outcome> {
+  var child = copy self, outcomes = List<Outcome>()
+  while not child.plan.is_empty() { outcomes.push(child.advance(house, beat + outcomes.size)) }
+  outcomes
+}
+
 // Whether none of these moves would be heard, if the first were made on this beat.
 pub spec fn is_covered(house: House, from: Place, moves: [Move], beat: Int) -> Bool {
   move = moves.first() else return true
