@@ -60,7 +60,7 @@ fn lead(race: Race, who: Who, until: Beat) -> Int {
 // How far this child can get, after seeing out any turn that they're in the middle of.
 fn prospect(race: Race, who: Who, until: Beat) -> Int {
   next_turn = if who == race.chooser() { race.beat } else { race.beat + beats_between_choices }
-  var child = race.child(who)
+  var child = copy race.child(who)
   for beat in race.beat..next_turn {
     if child.place.is_home() { return furthest_reach(race.house, child.place, beat, until) }
     _ = child.advance(race.house, beat)

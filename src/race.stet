@@ -27,7 +27,7 @@ pub fn Who.other(self) -> Who {
   if self is :player { :rival } else { :player }
 }
 
-pub fn Race.child(self, who: Who) -> Child {
+pub fn Race.child(self, who: Who) -> read Child {
   if who is :player { @player } else { @rival }
 }
 

@@ -1,0 +1,59 @@
+// A game as the player meets it: a line comes in, and lines go out.
+import ./builder { build_house }
+import ./chart { chart, sleeper_chart }
+import ./command { parse_command }
+import ./computer
+import ./race { Action, Race }
+import ./story
+
+const help: Str = embed "help.txt"
+const prompt = "Your move? (such as aa.b, nudge NAME, or help)"
+
+pub type Game { race: Race, has_quit: Bool = false }
+
+pub fn Game.new(seed: Int) -> Game { Game { race: Race { house: build_house(seed) } } }
+
+pub fn Game.is_over(self) -> Bool { @has_quit or @race.ending() is not none }
+
+pub fn Game.opening(self) -> List<Text> { help_lines() + @situation() }
+
+pub fn Game.respond(edit self, line: Str) -> List<Text> {
+  require not @is_over()
+
+  command = parse_command(line, @race.house) catch mistake { return [mistake.message, prompt] }
+  match command {
+    :act(action) => @play_round(action)
+    :look => @situation()
+    :help => help_lines() + ["", prompt]
+    :quit => {
+      @has_quit = true
+      ["You tiptoe back to bed. Good night."]
+    }
+  }
+}
+
+fn help_lines() -> List<Text> { help.lines().map(line => "{line}") }
+
+fn Game.play_round(edit self, action: Action) -> List<Text> {
+  var lines = @play(action)
+  if not @is_over() { lines += @play(computer.choose(@race)) }
+  lines + @situation()
+}
+
+fn Game.play(edit self, action: Action) -> List<Text> {
+  var lines = List<Text>()
+  if action is :nudge(room) {
+    lines.push(story.tell_nudge(@race.chooser(), @race.house, room))
+  }
+
+  events = @race.play(action)
+  lines + story.tell_events(events, @race.house)
+}
+
+fn Game.situation(self) -> List<Text> {
+  if @race.ending() is some(ending) { return ["", story.tell_ending(ending)] }
+
+  gap: List<Text> = [""]
+  status: List<Text> = [story.tell_standings(@race), story.tell_midstride(@race), prompt]
+  gap + sleeper_chart(@race) + gap + chart(@race) + gap + status
+}

@@ -1,0 +1,11 @@
+test "looking, asking and mistyping cost no time" {
+  var game = Game.new(7)
+  reply = game.respond(each("", "look", "help", "aaaaa", "nudge pip", "run"))
+  expect reply.last() == prompt and game == Game.new(7)
+}
+
+test "a player who never moves loses" {
+  var game = Game.new(7), reply = List<Text>()
+  while not game.is_over() { reply = game.respond(".") }
+  expect reply.last() == "From the attic comes a small, smug crunch. Pip wins!"
+}
