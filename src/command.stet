@@ -3,12 +3,13 @@ import ./course { Move }
 import ./house { House, RoomId }
 import ./race { Action, Route, beats_per_turn }
 
-pub type Command = act(Action) | look | help | quit
+pub type Command = act(Action) | preview(Action) | look | help | quit
 
 pub table Mistake | message: Str {
   unknown         | "I didn't follow that. Type moves such as aa.b, or help."
   too_many_moves  | "A turn has only four beats, so give four moves at most."
   unknown_sleeper | "Nudge whom? Name one of the sleepers on the chart."
+  nothing_to_try  | "Try what? Type try aa.b, or try nudge NAME."
 }
 
 pub fn parse_command(line: Str, house: House) -> Command {
@@ -18,6 +19,8 @@ pub fn parse_command(line: Str, house: House) -> Command {
     [] | ["look"] => :look
     ["help"] | ["?"] => :help
     ["quit"] | ["q"] => :quit
+    ["try"] => fail Mistake.nothing_to_try
+    ["try", ..] => :preview(parse_action(words[1..], house))
     else => :act(parse_action(words, house))
   }
 }

@@ -11,6 +11,12 @@ test "a nudge names a sleeper who is in this house" {
   expect parse(each("nudge", "nudge rover", "nudge mum dad")) fails :unknown_sleeper
 }
 
+test "try goes before moves or a nudge" {
+  expect parse("try nudge nana") == :preview(:nudge(1))
+  expect parse("try b") == :preview(:creep([:step(:b), :wait, :wait, :wait]))
+  expect parse("try") fails :nothing_to_try
+}
+
 test "a slip isn't taken for a move" {
   expect parse("aaaaa") fails :too_many_moves
   expect parse(each("aac", "backwards", "é", "quit now")) fails :unknown

@@ -19,12 +19,12 @@ pub fn choose(race: Race) -> Action {
   until = race.beat + forecast_beats
   routes = quiet_routes(race.house, race.child(me).place, race.beat)
   best = routes.max_by(found => {
-    (lead(after(race, :creep(found.route)), me, until), found.end.distance, -lateness(found.route))
+    (lead(race.after(:creep(found.route)), me, until), found.end.distance, -lateness(found.route))
   }) else panic("standing still is always quiet")
 
   var choice = Action.creep(best.route)
   for room in exposing_nudges(race) {
-    if lead(after(race, :nudge(room)), me, until) > lead(after(race, choice), me, until) {
+    if lead(race.after(:nudge(room)), me, until) > lead(race.after(choice), me, until) {
       choice = :nudge(room)
     }
   }
@@ -40,12 +40,6 @@ fn lateness(route: Route) -> Int {
   }
 
   total
-}
-
-fn after(race: Race, action: Action) -> Race {
-  var next = race
-  _ = next.play(action)
-  next
 }
 
 // How many steps ahead this child can be by the beat `until`, if nobody nudges.

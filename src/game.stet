@@ -3,11 +3,12 @@ import ./builder { build_house }
 import ./chart { chart, sleeper_chart }
 import ./command { parse_command }
 import ./computer
+import ./preview { preview }
 import ./race { Action, Race }
 import ./story
 
 const help: Str = embed "help.txt"
-const prompt = "Your move? (such as aa.b, nudge NAME, or help)"
+const prompt = "Your move? (such as aa.b, nudge NAME, try aa.b, or help)"
 
 pub type Game { race: Race, has_quit: Bool = false }
 
@@ -23,6 +24,7 @@ pub fn Game.respond(edit self, line: Str) -> List<Text> {
   command = parse_command(line, @race.house) catch mistake { return [mistake.message, prompt] }
   match command {
     :act(action) => @play_round(action)
+    :preview(action) => preview(@race, action) + [prompt]
     :look => @situation()
     :help => help_lines() + ["", prompt]
     :quit => {

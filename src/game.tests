@@ -1,6 +1,7 @@
-test "looking, asking and mistyping cost no time" {
+test "looking, trying and mistyping cost no time" {
   var game = Game.new(7)
-  reply = game.respond(each("", "look", "help", "aaaaa", "nudge pip", "run"))
+  reply =
+    game.respond(each("", "look", "help", "try aaaa", "try nudge dad", "aaaaa", "nudge pip", "run"))
   expect reply.last() == prompt and game == Game.new(7)
 }
 

@@ -13,4 +13,5 @@ through Pip's, so a nudge can expose the last two steps of either.
   aa.b          up to four moves, one to a beat. A letter steps into or along
                 that room, or straight across from the other one. A dot waits.
   nudge NAME    spend your turn to delay that sleeper's snores by a beat
+  try ...       see what some moves or a nudge would do, without committing
   look, help, quit

@@ -77,6 +77,13 @@ pub fn Race.play(edit self, action: Action) -> List<Event> {
   if @ending() is none { first_events + @play_beat() } else { first_events }
 }
 
+// The race as it would stand after this action.
+pub fn Race.after(self, action: Action) -> Race {
+  var next = self
+  _ = next.play(action)
+  next
+}
+
 fn Race.play_beat(edit self) -> List<Event> {
   beat = @beat
   @beat += 1

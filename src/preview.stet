@@ -1,0 +1,45 @@
+// Shows the player what an action would do, without taking it.
+import ./chart { chart }
+import ./house { RoomId }
+import ./names { child_name }
+import ./race { Action, Child, Race, Route, Who }
+import ./routes { exposing_nudges }
+import ./story { beat_line, tell_outcome }
+
+pub fn preview(race: Race, action: Action) -> List<Text> {
+  match action {
+    :creep(route) => preview_route(race, route)
+    :nudge(room) => preview_nudge(race, room)
+  }
+}
+
+fn preview_route(race: Race, route: Route) -> List<Text> {
+  committed = Race { ..race, player: Child { ..race.player, plan: copy route[..] } }
+  var lines: List<Text> = ["If you went, and nobody nudged:"]
+  lines += rehearsal(committed, :player)
+
+  midstride = race.after(:creep(route))
+  sleepers = exposing_nudges(midstride).map(room => race.house.rooms[room].sleeper.title)
+  if midstride.ending() is none and not sleepers.is_empty() {
+    lines.push("  Pip could expose you by nudging {sleepers.join(" or ")}.")
+  }
+
+  lines
+}
+
+fn preview_nudge(race: Race, room: RoomId) -> List<Text> {
+  nudged = Race { ..race, house: race.house.nudged(room) }
+  heading: List<Text> = ["If you nudged {race.house.rooms[room].sleeper.title}:"]
+  heading + chart(nudged) + rehearsal(nudged, :rival)
+}
+
+fn rehearsal(race: Race, who: Who) -> List<Text> {
+  var lines = List<Text>()
+  for ahead, outcome in race.child(who).rehearse(race.house, race.beat) {
+    beat = race.beat + ahead
+    told = "{child_name(who)}: {tell_outcome(outcome, race.house, beat)}"
+    lines.push("  " + beat_line(beat, told))
+  }
+
+  lines
+}
