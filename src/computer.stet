@@ -9,27 +9,49 @@ import ./routes { exposing_nudges, furthest_reach, quiet_routes }
 // This is more than any lead in steps.
 const winning_lead = 1000
 
-pub fn choose(race: Race) -> Action {
+pub table Level | max_steps: Int     | nudges: Bool | is_wary: Bool {
+  drowsy        | beats_per_turn - 1 | false        | false
+  bold          | beats_per_turn     | true         | false
+  sly           | beats_per_turn     | true         | true
+}
+
+pub fn choose(race: Race, level: Level) -> Action {
   // The computer never chooses a route that it knows will be heard.
   claim if result is :creep(route) {
     is_covered(race.house, race.child(race.chooser()).place, route, race.beat)
   }
 
-  me = race.chooser()
-  until = race.beat + forecast_beats
-  routes = quiet_routes(race.house, race.child(me).place, race.beat)
+  from = race.child(race.chooser()).place
+  routes = quiet_routes(race.house, from, race.beat)
+    .filter(found => found.route.count(move => move is :step(_)) <= level.max_steps)
   best = routes.max_by(found => {
-    (lead(race.after(:creep(found.route)), me, until), found.end.distance, -lateness(found.route))
+    (worth(race, :creep(found.route), level), found.end.distance, -lateness(found.route))
   }) else panic("standing still is always quiet")
 
   var choice = Action.creep(best.route)
-  for room in exposing_nudges(race) {
-    if lead(race.after(:nudge(room)), me, until) > lead(race.after(choice), me, until) {
-      choice = :nudge(room)
+  if level.nudges {
+    for room in exposing_nudges(race) {
+      if worth(race, :nudge(room), level) > worth(race, choice, level) { choice = :nudge(room) }
     }
   }
 
   choice
+}
+
+// The lead that this action promises the chooser by the end of the forecast. A wary child assumes
+// that the other will answer with the most damaging nudge.
+fn worth(race: Race, action: Action, level: Level) -> Int {
+  me = race.chooser()
+  until = race.beat + forecast_beats
+  next = race.after(action)
+  var worst = lead(next, me, until)
+  if level.is_wary and next.ending() is none {
+    for room in exposing_nudges(next) {
+      worst = min(worst, lead(next.after(:nudge(room)), me, until))
+    }
+  }
+
+  worst
 }
 
 // Between routes that are as good, fewer and earlier steps leave less for a nudge to expose.

@@ -2,7 +2,7 @@
 import ./builder { build_house }
 import ./chart { chart, sleeper_chart }
 import ./command { parse_command }
-import ./computer
+import ./computer { Level }
 import ./preview { preview }
 import ./race { Action, Race }
 import ./story
@@ -10,9 +10,11 @@ import ./story
 const help: Str = embed "help.txt"
 const prompt = "Your move? (such as aa.b, nudge NAME, try aa.b, or help)"
 
-pub type Game { race: Race, has_quit: Bool = false }
+pub type Game { race: Race, level: Level, has_quit: Bool = false }
 
-pub fn Game.new(seed: Int) -> Game { Game { race: Race { house: build_house(seed) } } }
+pub fn Game.new(seed: Int, level: Level) -> Game {
+  Game { race: Race { house: build_house(seed) }, level }
+}
 
 pub fn Game.is_over(self) -> Bool { @has_quit or @race.ending() is not none }
 
@@ -38,7 +40,7 @@ fn help_lines() -> List<Text> { help.lines().map(line => "{line}") }
 
 fn Game.play_round(edit self, action: Action) -> List<Text> {
   var lines = @play(action)
-  if not @is_over() { lines += @play(computer.choose(@race)) }
+  if not @is_over() { lines += @play(computer.choose(@race, @level)) }
   lines + @situation()
 }
 

@@ -1,8 +1,9 @@
-// snores [SEED]
+// snores [SEED] [--rival drowsy|bold|sly]
 //
 // Passes the player's lines to the game, and prints its replies.
 import cli
 import io
+import ./computer { Level }
 import ./game { Game }
 
 // A fresh seed is kept short, so that it's easy to type again.
@@ -10,10 +11,11 @@ const fresh_seeds = 100_000
 
 // Race the computer from the attic to the pantry and back, under cover of the snores.
 data Options {
-  seed: Int?,  // builds the same house each time
+  seed: Int?,            // builds the same house each time
+  rival: Level = :bold,  // how well Pip plays
 }
 
-Options is cli.Cli { seed as "SEED" }
+Options is cli.Cli { seed as "SEED", rival as "--rival" }
 
 fn main() -> u8 {
   options = cli.read<Options>("snores") catch e { return cli.report(e) }
@@ -23,8 +25,8 @@ fn main() -> u8 {
 
 fn play(options: Options) {
   seed = options.seed else Random.below(fresh_seeds)
-  var game = Game.new(seed), input = io.stdin()
-  print_lines(["CREEPING UNDER THE SNORES, house {seed}", ""])
+  var game = Game.new(seed, options.rival), input = io.stdin()
+  print_lines(["CREEPING UNDER THE SNORES, against {options.rival.name} Pip in house {seed}", ""])
   print_lines(game.opening())
   while not game.is_over() {
     line = input.read_line() else return

@@ -24,10 +24,10 @@ test "a fresh house can be played again by the seed that's printed" with scenari
   })
 }
 
-test "a seed has to be a whole number" with scenarios {
-  seed = each("attic", "1.5", "99999999999999999999")
+test "a seed has to be a whole number, and a rival one of the three" with scenarios {
+  arguments = each("--rival rude", "attic", "1.5", "99999999999999999999")
   with_tool(() => {
-    refused = run_command(seed)
+    refused = run_command(arguments)
     expect refused.exit_code == 2 and refused.stdout == ""
   })
 }

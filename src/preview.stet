@@ -21,7 +21,7 @@ fn preview_route(race: Race, route: Route) -> List<Text> {
   midstride = race.after(:creep(route))
   sleepers = exposing_nudges(midstride).map(room => race.house.rooms[room].sleeper.title)
   if midstride.ending() is none and not sleepers.is_empty() {
-    lines.push("  Pip could expose you by nudging {sleepers.join(" or ")}.")
+    lines.push("  A nudge to {sleepers.join(" or ")} would expose you.")
   }
 
   lines

@@ -11,7 +11,7 @@ test "a quiet route is shown with the nudges that would expose it" {
       Beat 5   You: still
       Beat 6   You: creak 3 under snore 4
       Beat 7   You: creak 3 under snore 4
-      Pip could expose you by nudging Grandpa.
+      A nudge to Grandpa would expose you.
     """
 }
 
