@@ -20,7 +20,7 @@ pub fn build_house(seed: Int) -> House {
       creaks = if tricky_rooms.has(room) {
         tricky_creaks(edit rng, rhythm.volume)
       } else {
-        random_creaks(edit rng, 1, rhythm.volume)
+        random_creaks(edit rng, 2, rhythm.volume)
       }
 
       Room { creaks, sleeper: sleepers[room], rhythm }
@@ -48,7 +48,7 @@ fn random_creaks(
 }
 
 fn tricky_creaks(edit rng: Rng, volume: Loudness) -> [Loudness; boards_per_room] {
-  var creaks = random_creaks(edit rng, 0, 2)
+  var creaks = random_creaks(edit rng, 0, 3)
   creaks[rng.below(boards_per_room)] = volume + 1
   creaks
 }

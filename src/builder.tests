@@ -24,3 +24,16 @@ test "each floor has a room that its own sleeper covers, and one that needs an o
     expect loud_boards.sorted() == [0, 1]
   }
 }
+
+// Players share seeds, so a change that rebuilds their houses should be made on purpose.
+test "house 7 is as it was" {
+  rooms = build_house(7).rooms
+  expect rooms.map(room => "{room.sleeper.title} {room.rhythm.cycle} {room.creaks}") == [
+    "Dad 4 [2, 2, 2, 3, 3, 2]",
+    "Uncle 5 [2, 0, 1, 0, 0, 4]",
+    "Rover 7 [4, 4, 4, 4, 2, 3]",
+    "Nana 6 [2, 5, 3, 2, 2, 3]",
+    "Auntie 9 [0, 2, 3, 3, 0, 5]",
+    "Mum 8 [4, 2, 3, 4, 2, 4]",
+  ]
+}
