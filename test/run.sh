@@ -18,6 +18,12 @@ expect_text() {
   grep -qF -- "$2" "$1" || { echo "expected '$2' in $1, but got: $(cat "$1")"; exit 1; }
 }
 
+# A whole game, won with the help of a nudge.
+printf '%s\n' bbbb bbba .aaa aaaa aaaa b bbaa aa.a aaaa aaaa abbb 'nudge rover' bb.b b > moves
+expect_exit 0 "$PROGRAM" 7 < moves
+expect_text out 'Pip scurries back'
+expect_text out 'You win!'
+
 # The game ends by itself, with input to spare, at both ends of the range of seeds.
 yes . | head -n 100 > waits
 for seed in 7 9223372036854775807 -9223372036854775808; do
