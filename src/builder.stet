@@ -3,7 +3,6 @@
 // Each floor offers a choice. In its steady room every board creaks, but that room's own sleeper
 // can cover any of them, so there's always a way through. Its tricky room has softer boards, apart
 // from one that needs two snores at once.
-import arrays
 import random { Rng }
 import ./house { House, Room, Sleeper, boards_per_room, floor_count, room_count }
 import ./rhythm { Cycle, Loudness, Rhythm }
@@ -14,18 +13,22 @@ pub fn build_house(seed: Int) -> House {
   cycles = rng.sample([4, 5, 6, 7, 8, 9], room_count)
   tricky_rooms = List.filled_by(floor_count, floor => 2 * floor + rng.below(2))
 
-  House {
-    rooms: arrays.filled_by(room => {
-      rhythm = random_rhythm(edit rng, cycles[room])
-      creaks = if tricky_rooms.has(room) {
-        tricky_creaks(edit rng, rhythm.volume)
-      } else {
-        random_creaks(edit rng, 2, rhythm.volume)
-      }
+  rooms = List.filled_by(room_count, room => {
+    random_room(edit rng, sleepers[room], cycles[room], is_tricky: tricky_rooms.has(room))
+  })
 
-      Room { creaks, sleeper: sleepers[room], rhythm }
-    }),
+  House { rooms: [rooms[0], rooms[1], rooms[2], rooms[3], rooms[4], rooms[5]] }
+}
+
+fn random_room(edit rng: Rng, sleeper: Sleeper, cycle: Cycle, is_tricky: Bool) -> Room {
+  rhythm = random_rhythm(edit rng, cycle)
+  creaks = if is_tricky {
+    tricky_creaks(edit rng, rhythm.volume)
+  } else {
+    random_creaks(edit rng, 2, rhythm.volume)
   }
+
+  Room { creaks, sleeper, rhythm }
 }
 
 fn random_rhythm(edit rng: Rng, cycle: Cycle) -> Rhythm {

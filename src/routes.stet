@@ -1,5 +1,4 @@
 // Searches the future snores for ways through the house.
-import arrays
 import ./course { Move, Place, finish_distance }
 import ./house { House, RoomId, room_count }
 import ./race { Race, Route, beats_per_turn, is_covered }
@@ -11,9 +10,15 @@ const all_routes = list_all_routes()
 // A route that the forecast covers, and where it leads.
 pub data QuietRoute { route: Route, end: Place }
 
+// Counts in base three, with a digit for each beat's move.
 fn list_all_routes() -> List<Route> {
   List.filled_by(all_moves.size.pow(beats_per_turn), number => {
-    arrays.filled_by(at => all_moves[number / all_moves.size.pow(at) % all_moves.size])
+    var route = [Move.wait; beats_per_turn]
+    for at in 0..beats_per_turn {
+      route[at] = all_moves[number / all_moves.size.pow(at) % all_moves.size]
+    }
+
+    route
   })
 }
 
