@@ -19,3 +19,22 @@ SPEC.md is a short brief. These are the readings that were chosen where it's sil
 5. The computer never chooses a route that it already knows will be heard.
 6. A seed always builds the same house, whose sleepers all snore on different cycles.
 7. There's always a quiet way to the pantry and back, however the sleepers have been nudged so far.
+
+## Other rules
+- The player starts on beat 0, and Pip on beat 2. Getting home on the same beat is a tie.
+- A house has three floors, each with two rooms of six boards, and a sleeper in each room.
+- A snore is at full volume in its own room, and at half, rounded down, in the rooms beside, above
+  and below.
+- One room on each floor has a board that its own sleeper can't cover alone.
+- The attic and the pantry count as landings. Waiting, and stepping onto a landing, are silent.
+- Nobody steps backward, and the children can share a board.
+- Crossing to the other room is a step onto the board alongside, and is judged in that room.
+- A turn of fewer than four moves is filled out with waits. Being heard forfeits the rest of a turn.
+- A sleeper who hears a step keeps the same rhythm.
+- Each child sees the other's committed moves, and twelve beats of snores.
+- The computer only nudges to have the player heard. It has no randomness.
+- Once the player has reached the pantry, the chart lists each room's boards in reverse, so that they
+  still read from left to right. Its heading shows the last two digits of each beat.
+- A blank line shows the chart again. A line that isn't understood costs nothing.
+- A seed is any 64-bit whole number. The program exits with 0 when the race or the input ends, with 1
+  if the input can't be read, and with 2 for a wrong argument.
