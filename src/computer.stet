@@ -1,10 +1,9 @@
 // How the computer chooses. It knows what the player knows: the house, the moves that the other
 // child has committed to, and the snores up to the end of the forecast.
-import ./race {
-  Action, Race, Route, Who, beats_between_choices, beats_per_turn, forecast_beats, is_covered,
-}
+import ./race { Action, Race, Route, Who, beats_between_choices, beats_per_turn, forecast_beats }
 import ./rhythm { Beat }
 import ./routes { exposing_nudges, furthest_reach, quiet_routes }
+import ./rules { is_covered }
 
 // This is more than any lead in steps.
 const winning_lead = 1000

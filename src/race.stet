@@ -2,6 +2,7 @@
 import ./course { Move, Outcome, Place }
 import ./house { House, RoomId }
 import ./rhythm { Beat }
+import ./rules { end_of, is_covered, outcome_of }
 
 pub const beats_per_turn = 4
 
@@ -56,15 +57,44 @@ pub fn Race.play(edit self, action: Action) -> List<Event> {
   // unless that turn is a nudge.
   spec before = old self
   claim every who: Who {
-    if action is :creep(route)
-        and is_covered(
-          before.house,
-          before.child(who).place,
-          if who == before.chooser() { route[..] } else { before.child(who).plan[..] },
-          before.beat,
-        ) {
+    moves = before.moves_after(action, who)
+    if action is :creep(_)
+        and is_covered(before.house, before.child(who).place, moves, before.beat) {
       not was_heard(result, who) and @is_safe(who)
     }
+  }
+
+  // Two beats are played, unless somebody is home after the first.
+  claim @beat - before.beat
+    == if any who: Who { before.place_after(action, @house, who, 1).is_home() } { 1 } else { 2 }
+
+  // Each child's moves are judged on their own beats, by the snoring as it is after any nudge.
+  claim result.size == 2 * (@beat - before.beat)
+  claim every who: Who {
+    from = before.child(who).place
+    moves = before.moves_after(action, who)
+    every ahead in 0..@beat - before.beat {
+      event = result[2 * ahead + Int(who)]
+      event.who == who
+        and event.beat == before.beat + ahead
+        and event.outcome == outcome_of(@house, from, moves, before.beat, ahead)
+    }
+  }
+
+  // Each child ends up where those moves lead, and keeps the rest of them unless one was heard.
+  claim every who: Who {
+    played = @beat - before.beat
+    moves = before.moves_after(action, who)
+    @child(who).place == before.place_after(action, @house, who, played)
+      and @child(who).plan
+        == if was_heard(result, who) { [] } else { moves[min(played, moves.size)..] }
+  }
+
+  // Nobody loses ground without being heard, loses a landing, or gains more than a step a beat.
+  claim every who: Who {
+    from = before.child(who).place
+    lowest = if was_heard(result, who) { from.last_landing() } else { from }
+    lowest.distance <= @child(who).place.distance <= from.distance + @beat - before.beat
   }
 
   edit child = if @chooser() is :player { @player } else { @rival }
@@ -110,12 +140,15 @@ pub fn Child.rehearse(self, house: House, beat: Beat) -> List<Outcome> {
   outcomes
 }
 
-// Whether none of these moves would be heard, if the first were made on this beat.
-pub spec fn is_covered(house: House, from: Place, moves: [Move], beat: Int) -> Bool {
-  move = moves.first() else return true
-  now = Beat.of(beat) else return false
-  outcome = from.attempt(move, house, now)
-  outcome is not :heard(_) and is_covered(house, from.after(outcome), moves[1..], beat + 1)
+// The moves that a child has still to make, once the chooser has taken this action.
+pub spec fn Race.moves_after(self, action: Action, who: Who) -> [Move] {
+  if action is :creep(route) and who == @chooser() { route[..] } else { @child(who).plan[..] }
+}
+
+// Where the first few of those moves leave that child, in this house.
+pub spec fn Race.place_after(self, action: Action, house: House, who: Who, beats: Int) -> Place {
+  moves = @moves_after(action, who)
+  end_of(house, @child(who).place, moves[..beats.clamp(0, moves.size)], @beat)
 }
 
 pub spec fn Race.is_safe(self, who: Who) -> Bool {

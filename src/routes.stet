@@ -1,8 +1,9 @@
 // Searches the future snores for ways through the house.
 import ./course { Move, Place, finish_distance }
 import ./house { House, RoomId, room_count }
-import ./race { Race, Route, beats_per_turn, is_covered }
+import ./race { Race, Route, beats_per_turn }
 import ./rhythm { Beat }
+import ./rules { is_covered }
 
 const all_moves = [Move.wait, Move.step(:a), Move.step(:b)]
 const all_routes = list_all_routes()
