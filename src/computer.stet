@@ -20,6 +20,12 @@ pub fn choose(race: Race, level: Level) -> Action {
     is_covered(race.house, race.child(race.chooser()).place, route, race.beat)
   }
 
+  // It keeps to its level, and only nudges to have the other child heard.
+  claim match result {
+    :creep(route) => route.count(move => move is :step(_)) <= level.max_steps
+    :nudge(room) => level.nudges and race.is_exposed_in(race.house.nudged(room))
+  }
+
   from = race.child(race.chooser()).place
   routes = quiet_routes(race.house, from, race.beat)
     .filter(found => found.route.count(move => move is :step(_)) <= level.max_steps)

@@ -28,6 +28,14 @@ pub fn Place.is_home(self) -> Bool { @distance == finish_distance }
 pub fn Place.depth(self) -> Int { min(@distance, finish_distance - @distance) }
 
 pub fn Place.board(self) -> Board? {
+  // The way out passes each floor's boards in order, and the way back passes them in reverse.
+  claim (result is none) == [0, 7, 14, 21, 28, 35, 42].has(@distance)
+  claim if result is some(board) {
+    outward = steps_per_floor * (board.room / 2) + board.column + 1
+    board.room % 2 == Int(@side)
+      and (@distance == outward or @distance == finish_distance - outward)
+  }
+
   if @is_landing() { return none }
   depth = @depth()
   Board { room: room_at(depth / steps_per_floor, @side), column: depth % steps_per_floor - 1 }
@@ -49,6 +57,17 @@ pub fn Place.last_landing(self) -> Place {
 // A step goes forward, unless it crosses to the board alongside in the floor's other room.
 pub fn Place.toward(self, side: Side) -> Place {
   require not @is_home()
+
+  // From a board, a step stays in that room and gains ground, or else goes straight across.
+  claim result.side == side
+  claim if @board() is some(from) and side != @side {
+    result.distance == @distance
+      and result.board() is some(onto)
+      and onto.column == from.column
+      and onto.room == room_at(from.room / 2, side)
+  } else {
+    result.distance == @distance + 1
+  }
 
   is_forward = @is_landing() or side == @side
   Place { distance: if is_forward { @distance + 1 } else { @distance }, side }

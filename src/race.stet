@@ -37,6 +37,14 @@ pub fn Race.chooser(self) -> Who {
 }
 
 pub fn Race.ending(self) -> Ending? {
+  // Whoever is home alone wins, and the race goes on only while nobody is.
+  claim every who: Who {
+    (result == :won_by(who))
+      == (@child(who).place.is_home() and not @child(who.other()).place.is_home())
+  }
+
+  claim (result is none) == every who: Who { not @child(who).place.is_home() }
+
   match (@player.place.is_home(), @rival.place.is_home()) {
     (true, true) => :tie
     (true, false) => :won_by(:player)
@@ -135,8 +143,26 @@ pub fn Child.advance(edit self, house: House, beat: Beat) -> Outcome {
 
 // What would come of each move in the plan, up to the first that's heard.
 pub fn Child.rehearse(self, house: House, beat: Beat) -> List<Outcome> {
+  // A rehearsal follows the same rules as the race, and leaves out no step.
+  claim every ahead, outcome in result { outcome == outcome_of(house, @place, @plan, beat, ahead) }
+  claim every ahead in result.size..@plan.size {
+    outcome_of(house, @place, @plan, beat, ahead) is :stayed
+  }
+
   var child = copy self, outcomes = List<Outcome>()
-  while not child.plan.is_empty() { outcomes.push(child.advance(house, beat + outcomes.size)) }
+  while not child.plan.is_empty() {
+    invariant every ahead, outcome in outcomes {
+      outcome == outcome_of(house, @place, @plan, beat, ahead)
+    }
+
+    invariant every ahead in outcomes.size..@plan.size {
+      outcome_of(house, @place, @plan, beat, ahead)
+        == outcome_of(house, child.place, child.plan, beat + outcomes.size, ahead - outcomes.size)
+    }
+
+    outcomes.push(child.advance(house, beat + outcomes.size))
+  }
+
   outcomes
 }
 
@@ -153,6 +179,12 @@ pub spec fn Race.place_after(self, action: Action, house: House, who: Who, beats
 
 pub spec fn Race.is_safe(self, who: Who) -> Bool {
   is_covered(@house, @child(who).place, @child(who).plan, @beat)
+}
+
+// Whether the child in midstride is safe as things stand, but wouldn't be in this nudged house.
+pub spec fn Race.is_exposed_in(self, nudged: House) -> Bool {
+  other = @chooser().other()
+  @is_safe(other) and not is_covered(nudged, @child(other).place, @child(other).plan, @beat)
 }
 
 pub spec fn was_heard(events: [Event], who: Who) -> Bool {

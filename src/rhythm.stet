@@ -15,6 +15,16 @@ pub fn Rhythm.snore(self, beat: Beat) -> Loudness {
   if (beat - @start).floor_mod(@cycle) < @length { @volume } else { 0 }
 }
 
+// These two claims settle every beat: one cycle is spelled out, and the others repeat it.
+pub proof fn snores_keep_time(rhythm: Rhythm, beat: Beat, later: Beat) {
+  spec since_start = beat - rhythm.start
+  claim if 0 <= since_start < rhythm.cycle {
+    rhythm.snore(beat) == if since_start < rhythm.length { rhythm.volume } else { 0 }
+  }
+
+  claim if later == beat + rhythm.cycle { rhythm.snore(later) == rhythm.snore(beat) }
+}
+
 pub fn Rhythm.delayed(self) -> Rhythm {
   // Every snore and every silence comes exactly one beat later.
   claim every beat: Beat {

@@ -38,6 +38,10 @@ pub fn quiet_routes(house: House, from: Place, beat: Beat) -> List<QuietRoute> {
 // The rooms whose sleeper the chooser could nudge, to have the other child heard in midstride.
 // There are none if that child is going to be heard anyway.
 pub fn exposing_nudges(race: Race) -> List<RoomId> {
+  claim every room: RoomId {
+    result.has(room) == race.is_exposed_in(race.house.nudged(room))
+  }
+
   other = race.child(race.chooser().other())
   if quiet_end(race.house, other.place, other.plan, race.beat) is none { return [] }
 
