@@ -7,20 +7,43 @@ import random { Rng }
 import ./house { House, Room, Sleeper, boards_per_room, floor_count, room_count }
 import ./rhythm { Cycle, Loudness, Rhythm }
 
-pub fn build_house(seed: Int) -> House {
+pub fn build_house(seed: Int) -> House uses nothing {
+  claim result.has_steady_rooms()
+
+  // No two sleepers snore on the same cycle, or answer to the same name.
+  claim every one in 0..room_count {
+    every other in 0..one {
+      result.rooms[one].rhythm.cycle != result.rooms[other].rhythm.cycle
+        and result.rooms[one].sleeper != result.rooms[other].sleeper
+    }
+  }
+
   var rng = random.new(seed)
   sleepers = rng.sample(Sleeper.all, room_count)
   cycles = rng.sample([4, 5, 6, 7, 8, 9], room_count)
   tricky_rooms = List.filled_by(floor_count, floor => 2 * floor + rng.below(2))
 
+  prove every floor in 0..floor_count { 2 * floor <= tricky_rooms[floor] <= 2 * floor + 1 }
+  prove every floor in 0..floor_count {
+    not tricky_rooms.has(2 * floor) or not tricky_rooms.has(2 * floor + 1)
+  }
+
   rooms = List.filled_by(room_count, room => {
     random_room(edit rng, sleepers[room], cycles[room], is_tricky: tricky_rooms.has(room))
   })
+
+  prove every room in 0..room_count { tricky_rooms.has(room) or rooms[room].is_steady() }
+  prove every room in 0..room_count {
+    rooms[room].sleeper == sleepers[room] and rooms[room].rhythm.cycle == cycles[room]
+  }
 
   House { rooms: [rooms[0], rooms[1], rooms[2], rooms[3], rooms[4], rooms[5]] }
 }
 
 fn random_room(edit rng: Rng, sleeper: Sleeper, cycle: Cycle, is_tricky: Bool) -> Room {
+  claim result.sleeper == sleeper and result.rhythm.cycle == cycle
+  claim is_tricky or result.is_steady()
+
   rhythm = random_rhythm(edit rng, cycle)
   creaks = if is_tricky {
     tricky_creaks(edit rng, rhythm.volume)

@@ -56,6 +56,17 @@ pub spec fn combined_snoring(house: House, room: RoomId, beat: Beat) -> Int {
   own + beside / 2 + above / 2 + below / 2
 }
 
+// A steady room's own sleeper can cover any of its boards.
+pub spec fn Room.is_steady(self) -> Bool {
+  every creak in @creaks { creak <= @rhythm.volume }
+}
+
+pub spec fn House.has_steady_rooms(self) -> Bool {
+  every floor in 0..floor_count {
+    @rooms[2 * floor].is_steady() or @rooms[2 * floor + 1].is_steady()
+  }
+}
+
 pub fn House.creak(self, board: Board) -> Loudness { @rooms[board.room].creaks[board.column] }
 
 // Whether a step onto this board on this beat is heard.
@@ -70,6 +81,7 @@ pub fn House.hears(self, board: Board, beat: Beat) -> Bool {
 pub fn House.nudged(self, room: RoomId) -> House {
   claim result.rooms[room] == Room { ..@rooms[room], rhythm: @rooms[room].rhythm.delayed() }
   claim every other in 0..room_count { other == room or result.rooms[other] == @rooms[other] }
+  claim result.has_steady_rooms() == @has_steady_rooms()
 
   var rooms = @rooms
   rooms[room].rhythm = rooms[room].rhythm.delayed()
