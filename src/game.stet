@@ -4,13 +4,25 @@ import ./chart { chart, sleeper_chart }
 import ./command { parse_command }
 import ./computer { Level }
 import ./preview { preview }
-import ./race { Action, Race }
+import ./race { Action, Race, Who }
+import ./rhythm { Beat }
 import ./story
+import ./way_home { has_way_home, patient_beats, steady_rooms_lead_home }
 
 const help: Str = embed "help.txt"
 const prompt = "Your move? (such as aa.b, nudge NAME, try aa.b, or help)"
 
 pub type Game { race: Race, level: Level, has_quit: Bool = false }
+  claim @race.house.has_steady_rooms()
+
+// Whatever has been typed so far, both children have a quiet way to the pantry and back.
+pub proof fn there_is_always_a_way_home(game: Game, who: Who) {
+  require Beat.of(game.race.beat + patient_beats) is not none
+
+  claim has_way_home(game.race.house, game.race.child(who).place, game.race.beat)
+
+  steady_rooms_lead_home(game.race.house, game.race.child(who).place, game.race.beat)
+}
 
 pub fn Game.new(seed: Int, level: Level) -> Game {
   Game { race: Race { house: build_house(seed) }, level }
