@@ -4,7 +4,7 @@ import ./chart { chart, sleeper_chart }
 import ./command { parse_command }
 import ./computer { Level }
 import ./preview { preview }
-import ./race { Action, Race, Who }
+import ./race { Action, Race, Who, beats_between_choices, beats_per_turn }
 import ./rhythm { Beat }
 import ./story
 import ./way_home { has_way_home, patient_beats, steady_rooms_lead_home }
@@ -15,6 +15,14 @@ const prompt = "Your move? (such as aa.b, nudge NAME, try aa.b, or help)"
 pub type Game { race: Race, level: Level, has_quit: Bool = false }
   claim @race.house.has_steady_rooms()
 
+  // Between lines it's the player's choice, and the rest of Pip's turn is covered by the snores.
+  claim if @race.ending() is none {
+    @race.beat % beats_per_turn == 0
+      and @race.player.plan.is_empty()
+      and @race.rival.plan.size <= beats_between_choices
+      and @race.is_safe(:rival)
+  }
+
 // Whatever has been typed so far, both children have a quiet way to the pantry and back.
 pub proof fn there_is_always_a_way_home(game: Game, who: Who) {
   require Beat.of(game.race.beat + patient_beats) is not none
@@ -24,7 +32,7 @@ pub proof fn there_is_always_a_way_home(game: Game, who: Who) {
   steady_rooms_lead_home(game.race.house, game.race.child(who).place, game.race.beat)
 }
 
-pub fn Game.new(seed: Int, level: Level) -> Game {
+pub fn Game.new(seed: Int, level: Level) -> Game uses nothing {
   Game { race: Race { house: build_house(seed) }, level }
 }
 
@@ -32,8 +40,11 @@ pub fn Game.is_over(self) -> Bool { @has_quit or @race.ending() is not none }
 
 pub fn Game.opening(self) -> List<Text> { help_lines() + @situation() }
 
-pub fn Game.respond(edit self, line: Str) -> List<Text> {
+pub fn Game.respond(edit self, line: Str) -> List<Text> uses nothing {
   require not @is_over()
+
+  // Only an action changes the race. Looking, trying and mistyping are free.
+  claim if not (parse_command(line, old @race.house) returns :act(_)) { @race == old @race }
 
   command = parse_command(line, @race.house) catch mistake { return [mistake.message, prompt] }
   match command {
@@ -51,19 +62,24 @@ pub fn Game.respond(edit self, line: Str) -> List<Text> {
 fn help_lines() -> List<Text> { help.lines().map(line => "{line}") }
 
 fn Game.play_round(edit self, action: Action) -> List<Text> {
-  var lines = @play(action)
-  if not @is_over() { lines += @play(computer.choose(@race, @level)) }
+  require not @is_over()
+
+  // Pip never loses ground unless the player nudges.
+  claim if action is :creep(_) { @race.rival.place.distance >= old @race.rival.place.distance }
+
+  var lines = play(edit @race, action)
+  if @race.ending() is none { lines += play(edit @race, computer.choose(@race, @level)) }
   lines + @situation()
 }
 
-fn Game.play(edit self, action: Action) -> List<Text> {
+fn play(edit race: Race, action: Action) -> List<Text> {
   var lines = List<Text>()
   if action is :nudge(room) {
-    lines.push(story.tell_nudge(@race.chooser(), @race.house, room))
+    lines.push(story.tell_nudge(race.chooser(), race.house, room))
   }
 
-  events = @race.play(action)
-  lines + story.tell_events(events, @race.house)
+  events = race.play(action)
+  lines + story.tell_events(events, race.house)
 }
 
 fn Game.situation(self) -> List<Text> {
