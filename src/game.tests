@@ -1,4 +1,4 @@
-import ./referee { Printout, Walker }
+import ./referee { Referee }
 
 test "looking, trying and mistyping cost no time" {
   var game = Game.new(7, :bold)
@@ -23,10 +23,12 @@ fn typed(action: Action, race: Race) -> Text {
   }
 }
 
-// Plays up to 30 turns. Every third is one of the whims, while they last.
-fn play_with_referee(seed: Int, level: Level, whims: [Action]) {
-  var game = Game.new(seed, level), walker = Walker {}
-  var printout = Printout(game.opening())
+// Plays up to 30 turns, and returns the replies. Every third is one of the whims, while they last.
+fn play_with_referee(seed: Int, level: Level, whims: [Action]) -> Text {
+  var game = Game.new(seed, level), replies = List<Text>()
+  var referee = Referee(game.opening())
+  expect referee.gist(game.opening()[help_lines().size..]) == referee.situation()
+
   for turn in 0..30 {
     line = if turn % 3 == 2 and whims.get(turn / 3) is some(whim) {
       typed(whim, game.race)
@@ -34,21 +36,15 @@ fn play_with_referee(seed: Int, level: Level, whims: [Action]) {
       good_line(game.race)
     }
 
-    reply = game.respond(line)
-    text = reply.join("\n")
-    if not line.starts_with("nudge") {
-      is_heard = walker.walk(line, printout, reply)
-      expect text.contains("You scurry") == is_heard
-      expect not text.contains("Pip scurries")
-    }
+    reply = referee.gist(game.respond(line))
+    expect reply == referee.follow(line, reply)
+    replies += reply
+    if game.is_over() { break }
 
-    expect (text.contains("You win") or text.contains("a tie")) == (walker.landings == 6)
-    if game.is_over() { return }
-
-    expect text.contains(walker.standing())
-    expect printout.adds_up() and printout.holds_in(reply)
-    printout = Printout(reply)
+    expect referee.gist(game.respond("look")) == referee.situation()
   }
+
+  replies.join("\n")
 }
 
 test "the game does what its printed charts foretell" (
@@ -56,5 +52,13 @@ test "the game does what its printed charts foretell" (
   level: Level,
   whims: List<Action>,
 ) {
-  play_with_referee(seed, level, whims)
+  _ = play_with_referee(seed, level, whims)
+}
+
+// Generated games needn't reach these, and the referee can only judge what it sees.
+test "the referee sees each child exposed, each ending, and the hundredth beat" {
+  (seed, sight) = each((7, "You win"), (4, "Pip wins"), (5, "It's a tie"), (1, "Beat 100"))
+  replies = play_with_referee(seed, :bold, [])
+  expect replies.contains(sight)
+  expect replies.contains("You scurry") and replies.contains("Pip scurries")
 }

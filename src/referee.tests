@@ -1,87 +1,164 @@
 // A model of the game that knows only what's printed. It calls none of the game's code.
+//
+// It works out every line of a reply, apart from the spacing. Pip's moves aren't typed, so it tries
+// each turn that the rules allow Pip, and takes the one that explains most of the reply.
+import ./printed_house { PrintedHouse, beat_heading }
+import ./walker { Footfall, Walker, landings_met }
 
-// The numbers in a reply's charts. Each list has a row for each room, from the top of the house.
-pub data Printout { names: List<Text>, snores: Rows, creaks: Rows, snoring: Rows }
-pub type Rows = List<List<Int>>
+const prompt = "Your move? (such as aa.b, nudge NAME, try aa.b, or help)"
+const key_pairs = ["..", ".a", ".b", "a.", "aa", "ab", "b.", "ba", "bb"]
 
-fn numbers(cells: Str) -> List<Int> {
-  plain = cells.replace("|", " ").replace("Y", " ").replace("P", " ").replace(".", "0")
-  plain.words().map(word => word.to_int() else panic("not a number"))
+pub data Referee {
+  house: PrintedHouse,
+  beat: Int = 0,
+  you: Walker = Walker {},
+  pip: Walker = Walker {},
 }
 
-pub fn Printout.new(reply: [Text]) -> Printout {
-  sleepers = reply.filter(line => line.contains("beats in every"))
-  rooms = reply.filter(line => line.starts_with("  a ") or line.starts_with("  b "))
-  Printout {
-    names: sleepers.map(line => "{line.cut(' ').0}"),
-    snores: sleepers.map(line => numbers(line[38..])),
-    creaks: rooms.map(line => numbers(line[12..38])),
-    snoring: rooms.map(line => numbers(line[38..])),
+type Child = you | pip
+
+pub fn Referee.new(opening: [Text]) -> Referee { Referee { house: PrintedHouse(opening) } }
+
+// A reply without its spacing, and with just the name of a sleeper who stirs.
+pub fn Referee.gist(self, reply: [Text]) -> List<Text> {
+  reply.filter(line => not line.is_empty()).map(line => {
+    at = line.find_bytes("You scurry")
+      else line.find_bytes("Pip scurries")
+      else return line.words().list().join(" ")
+
+    stirring = @house.rooms.filter(room => line.contains(room.name)).map(room => room.name)
+    "{stirring.join(" ")}: {line[at..]}"
+  })
+}
+
+// Plays the line that was typed and Pip's answer, and returns what the reply's gist should be.
+pub fn Referee.follow(edit self, typed: Str, gist: [Text]) -> List<Text> {
+  var lines = @play(:you, typed)
+  if @is_over() { return lines + @situation() }
+
+  turn = @pips_turns().max_by(turn => {
+    var guess = copy self
+    agreement(lines + guess.play(:pip, turn) + guess.situation(), gist)
+  }) else panic("Pip can always keep still")
+
+  lines += @play(:pip, turn)
+  if not turn.starts_with("nudge") {
+    rest = @pips_quiet_keys().first_where(keys => gist.has(@with_pips_keys(keys).midstride()))
+    self = @with_pips_keys(rest else "..")
+  }
+
+  lines + @situation()
+}
+
+fn agreement(lines: [Text], gist: [Text]) -> Int {
+  var same = 0
+  for at, line in lines {
+    if gist.get(at) == line { same += 1 }
+  }
+
+  same
+}
+
+// How Pip's turn may begin: with two quiet moves, or with a nudge that has the player heard.
+fn Referee.pips_turns(self) -> List<Text> {
+  @pips_quiet_keys() + @you.exposers(@house, @beat).map(name => "nudge {name.lower_ascii()}")
+}
+
+fn Referee.pips_quiet_keys(self) -> List<Text> {
+  quiet = key_pairs.filter(keys => not @with_pips_keys(keys).pip.will_be_heard(@house, @beat))
+  quiet.map(keys => "{keys}")
+}
+
+fn Referee.with_pips_keys(self, keys: Str) -> Referee {
+  Referee { ..self, pip: Walker { ..@pip, keys: keys.bytes } }
+}
+
+fn Referee.is_over(self) -> Bool { @you.is_home() or @pip.is_home() }
+
+fn Referee.play(edit self, child: Child, typed: Str) -> List<Text> {
+  var lines = @commit(child, typed) + @play_beat()
+  if not @is_over() { lines += @play_beat() }
+  lines
+}
+
+fn Referee.commit(edit self, child: Child, typed: Str) -> List<Text> {
+  name = typed.strip_prefix("nudge ") else {
+    edit walker = if child is :you { @you } else { @pip }
+    walker.keys = copy typed.bytes
+    return []
+  }
+
+  room = @house.rooms.find_where(room => room.name.lower_ascii() == name) else panic("no sleeper")
+  @house.nudge(room)
+  nudger = if child is :you { "You nudge" } else { "Pip nudges" }
+  ["{nudger} {@house.rooms[room].name}, whose snores now come a beat later."]
+}
+
+fn Referee.play_beat(edit self) -> List<Text> {
+  yours = @you.walk(@house, @beat)
+  pips = @pip.walk(@house, @beat)
+  line: List<Text> = ["Beat {@beat} You: {yours.told} Pip: {pips.told}"]
+  @beat += 1
+  line + remarks(:you, @you, yours) + remarks(:pip, @pip, pips)
+}
+
+fn remarks(child: Child, walker: Walker, footfall: Footfall) -> List<Text> {
+  if footfall.heard_by is some(name) {
+    retreat = if child is :you { "You scurry" } else { "Pip scurries" }
+    return ["{name}: {retreat} back to the {walker.landing()}."]
+  }
+
+  if footfall.onto != "the pantry" { return [] }
+  if child is :pip { return ["Pip grabs a biscuit and turns for home."] }
+  ["You grab a biscuit! Now climb the chart, whose boards turn to face you."]
+}
+
+// All that's printed between the last beat and the player's next line.
+pub fn Referee.situation(self) -> List<Text> {
+  match (@you.is_home(), @pip.is_home()) {
+    (true, true) => ["You tumble into the attic together. It's a tie!"]
+    (true, false) => ["You dive under the blankets with your biscuit. You win!"]
+    (false, true) => ["From the attic comes a small, smug crunch. Pip wins!"]
+    (false, false) => {
+      standings = "Steps to go: you {@you.standing()}, Pip {@pip.standing()}."
+      @house.sleeper_chart(@beat) + @chart() + [standings, @midstride(), prompt]
+    }
   }
 }
 
-const neighbors: Rows = [[1, 2], [0, 3], [0, 3, 4], [1, 2, 5], [2, 5], [3, 4]]
-
-pub fn Printout.adds_up(self) -> Bool {
-  @snoring == List.filled_by(6, room => List.filled_by(12, beat => {
-    @snores[room][beat] + neighbors[room].sum(other => @snores[other][beat] / 2)
-  }))
-}
-
-fn nudge_count(reply: [Text], name: Str) -> Int {
-  reply.count(line => line.contains(" {name}, whose snores"))
-}
-
-// Whether the next turn's forecast carries on from this one, a beat later for each nudge.
-pub fn Printout.holds_in(self, reply: [Text]) -> Bool {
-  next = Printout(reply)
-  for room, name in @names {
-    from = 4 - nudge_count(reply, name)
-    if next.snores[room][..8] != @snores[room][from..from + 8] { return false }
+fn Referee.midstride(self) -> Text {
+  var steps = List<Text>()
+  for ahead, footfall in @pip.foresee(@house, @beat) {
+    if footfall.onto is some(onto) { steps.push("{onto} on beat {@beat + ahead}") }
   }
 
-  true
+  if steps.is_empty() {
+    "Pip is keeping still."
+  } else {
+    "Pip is in midstride: {steps.join(", ")}."
+  }
 }
 
-// The snoring on a beat of a turn in which the player crept. Pip can nudge before its third beat.
-fn Printout.snoring_during(self, reply: [Text], room: Int, beat: Int) -> Int {
-  snores = List.filled_by(6, at => {
-    @snores[at][if beat >= 2 { beat - nudge_count(reply, @names[at]) } else { beat }]
+fn Referee.chart(self) -> List<Text> {
+  var lines: List<Text> = ["creaks -> {beat_heading(@beat)}"]
+  for floor, landing in landings_met[..4] {
+    here = @markers(walker => walker.board() is none and walker.landing() == landing)
+    lines.push("[{landing}] {here}".trim_end())
+    if floor < 3 { lines += [@room_row(2 * floor), @room_row(2 * floor + 1)] }
+  }
+
+  lines
+}
+
+fn Referee.room_row(self, room: Int) -> Text {
+  var boards = List.filled_by(6, column => {
+    "{@markers(walker => walker.board() == (room, column))}{@house.rooms[room].creaks[column]}"
   })
 
-  snores[room] + neighbors[room].sum(other => snores[other] / 2)
+  if @you.landings >= 3 { boards.reverse() }
+  "{["a", "b"][room % 2]} {@house.rooms[room].name} {boards.join(" ")} {@house.forecast(room, @beat)}"
 }
 
-// The player, who has reached this many landings, and is this many boards beyond the last.
-pub data Walker { landings: Int = 0, boards: Int = 0, key: u8 = 'a' }
-
-// Makes the moves that were typed, and returns whether one was heard.
-pub fn Walker.walk(edit self, keys: Str, before: Printout, reply: [Text]) -> Bool {
-  beats_played = reply.count(line => line.starts_with("Beat"))
-  was_outbound = @landings < 3
-  for beat, key in keys.bytes.first_items(beats_played) {
-    if key == '.' { continue }
-    if @boards == 0 or key == @key { @boards += 1 }
-    @key = key
-    if @boards == 7 {
-      self = Walker { landings: @landings + 1 }
-      continue
-    }
-
-    room = [0, 2, 4, 4, 2, 0][@landings] + Int(key - 'a')
-
-    // A chart that was printed before the pantry still faces the other way.
-    column = if was_outbound and @landings == 3 { 6 - @boards } else { @boards - 1 }
-    if before.creaks[room][column] > before.snoring_during(reply, room, beat) {
-      @boards = 0
-      return true
-    }
-  }
-
-  false
-}
-
-pub fn Walker.standing(self) -> Text {
-  goal = if @landings < 3 { "pantry" } else { "attic" }
-  "you {21 - 7 * (@landings % 3) - @boards} to the {goal}"
+fn Referee.markers(self, is_here: fn(Walker) -> Bool) -> Text {
+  "{if is_here(@you) { "Y" } else { "" }}{if is_here(@pip) { "P" } else { "" }}"
 }
