@@ -35,6 +35,8 @@ SPEC.md is a short brief. These are the readings that were chosen where it's sil
 - The computer only nudges to have the player heard. It has no randomness.
 - Once the player has reached the pantry, the chart lists each room's boards in reverse, so that they
   still read from left to right. Its heading shows the last two digits of each beat.
+- `try` shows no beat after the race would end, and says so if Pip's committed steps would end it.
+  It can't know the moves that Pip has yet to choose.
 - A blank line shows the chart again. A line that isn't understood costs nothing.
 - A seed is any 64-bit whole number. The program exits with 0 when the race or the input ends, with 1
   if the input can't be read, and with 2 for a wrong argument.

@@ -36,6 +36,10 @@ fn play_with_referee(seed: Int, level: Level, whims: [Action]) -> Text {
       good_line(game.race)
     }
 
+    for tried in [line, "aaaa", "bbbb", typed(:nudge(turn % 6), game.race)] {
+      expect referee.gist(game.respond("try {tried}")) == referee.foretell(tried)
+    }
+
     reply = referee.gist(game.respond(line))
     expect reply == referee.follow(line, reply)
     replies += reply

@@ -88,10 +88,14 @@ fn Referee.commit(edit self, child: Child, typed: Str) -> List<Text> {
     return []
   }
 
-  room = @house.rooms.find_where(room => room.name.lower_ascii() == name) else panic("no sleeper")
+  room = @sleeper_room(name)
   @house.nudge(room)
   nudger = if child is :you { "You nudge" } else { "Pip nudges" }
   ["{nudger} {@house.rooms[room].name}, whose snores now come a beat later."]
+}
+
+fn Referee.sleeper_room(self, name: Str) -> Int {
+  @house.rooms.find_where(room => room.name.lower_ascii() == name) else panic("no such sleeper")
 }
 
 fn Referee.play_beat(edit self) -> List<Text> {
@@ -111,6 +115,44 @@ fn remarks(child: Child, walker: Walker, footfall: Footfall) -> List<Text> {
   if footfall.onto != "the pantry" { return [] }
   if child is :pip { return ["Pip grabs a biscuit and turns for home."] }
   ["You grab a biscuit! Now climb the chart, whose boards turn to face you."]
+}
+
+// What `try` should say of this line. The referee finds out by playing it, with no answer from Pip.
+pub fn Referee.foretell(self, typed: Str) -> List<Text> {
+  var trial = copy self, lines = List<Text>()
+  _ = trial.commit(:you, typed)
+  if typed.strip_prefix("nudge ") is some(name) {
+    lines = ["If you nudged {@house.rooms[@sleeper_room(name)].name}:"] + trial.chart()
+    lines += trial.play_out(:pip)
+  } else {
+    lines = ["If you went, and nobody nudged:"] + trial.play_out(:you) + @warning(typed)
+  }
+
+  lines + [prompt]
+}
+
+// Plays on until this child has no moves left, and tells only of theirs.
+fn Referee.play_out(edit self, child: Child) -> List<Text> {
+  var lines = List<Text>()
+  while not @is_over() and not (if child is :you { @you } else { @pip }).keys.is_empty() {
+    yours = @you.walk(@house, @beat)
+    pips = @pip.walk(@house, @beat)
+    told = if child is :you { "You: {yours.told}" } else { "Pip: {pips.told}" }
+    lines.push("Beat {@beat} {told}")
+    @beat += 1
+  }
+
+  lines
+}
+
+fn Referee.warning(self, typed: Str) -> List<Text> {
+  var midway = copy self
+  _ = midway.play(:you, typed)
+  if midway.pip.is_home() { return ["Pip would be home on beat {midway.beat - 1}."] }
+
+  names = midway.you.exposers(@house, midway.beat)
+  if midway.is_over() or names.is_empty() { return [] }
+  ["A nudge to {names.join(" or ")} would expose you."]
 }
 
 // All that's printed between the last beat and the player's next line.
