@@ -24,6 +24,41 @@ test "a fresh house can be played again by the seed that's printed" with scenari
   })
 }
 
+// In house 7 these bring the player nearly home, and nudge Rover while Pip is near him.
+const ambush = "bbbb\nbbba\n.aaa\naaaa\naaaa\nb\nbbaa\naa.a\naaaa\naaaa\nabbb\nnudge rover\n"
+
+test "--rival changes who is played, and bold is the default" with scenarios {
+  (option, level, is_caught, steps_to_go) = each(
+    ("--rival drowsy", "drowsy", false, 11),
+    ("--rival bold", "bold", true, 12),
+    ("--rival sly", "sly", false, 7),
+    ("", "bold", true, 12),
+  )
+
+  with_tool(() => {
+    printed = run_command("7 {option}", input: ambush).stdout
+    expect printed.starts_with("CREEPING UNDER THE SNORES, against {level} Pip in house 7\n")
+    expect printed.contains("Pip scurries") == is_caught
+    expect printed.lines().last_where(line => line.starts_with("Steps to go"))
+      == "Steps to go: you 4 to the attic, Pip {steps_to_go} to the attic."
+  })
+}
+
+// The referee judges a Game, so this carries its verdict over to the program.
+test "the program prints just what the game for that seed and rival does" (seed: Int, level: Level)
+    with scenarios {
+  var game = Game.new(seed, level), lines = game.opening()
+  for line in ambush.lines() {
+    if not game.is_over() { lines += game.respond(line) }
+  }
+
+  with_tool(() => {
+    run = run_command("{seed} --rival {level.name}", input: ambush)
+    expect run.exit_code == 0 and run.stderr == ""
+    expect run.stdout.lines()[2..].join("\n") == lines.join("\n")
+  })
+}
+
 test "a seed has to be a whole number, and a rival one of the three" with scenarios {
   arguments = each("--rival rude", "attic", "1.5", "99999999999999999999")
   with_tool(() => {

@@ -24,6 +24,12 @@ expect_exit 0 "$PROGRAM" 7 < moves
 expect_text out 'Pip scurries back'
 expect_text out 'You win!'
 
+# The same nudge catches neither of the other rivals, who are both somewhere else by then.
+expect_exit 0 "$PROGRAM" 7 --rival drowsy < moves
+expect_text out 'you 4 to the attic, Pip 11 to the attic'
+expect_exit 0 "$PROGRAM" 7 --rival sly < moves
+expect_text out 'you 4 to the attic, Pip 7 to the attic'
+
 # The game ends by itself, with input to spare, at both ends of the range of seeds.
 yes . | head -n 100 > waits
 for seed in 7 9223372036854775807 -9223372036854775808; do
@@ -37,6 +43,10 @@ expect_exit 0 "$PROGRAM" 7 < odd
 expect_text out 'four moves at most'
 expect_text out "didn't follow"
 expect_text out 'Good night'
+
+# A folder is input that can't be read.
+expect_exit 1 "$PROGRAM" 7 < .
+expect_text err 'standard input'
 
 expect_exit 2 "$PROGRAM" attic
 
