@@ -45,8 +45,7 @@ test "--rival changes who is played, and bold is the default" with scenarios {
 }
 
 // The referee judges a Game, so this carries its verdict over to the program.
-test "the program prints just what the game for that seed and rival does" (seed: Int, level: Level)
-    with scenarios {
+fn expect_same_as_game(seed: Int, level: Level) {
   var game = Game.new(seed, level), lines = game.opening()
   for line in ambush.lines() {
     if not game.is_over() { lines += game.respond(line) }
@@ -57,6 +56,15 @@ test "the program prints just what the game for that seed and rival does" (seed:
     expect run.exit_code == 0 and run.stderr == ""
     expect run.stdout.lines()[2..].join("\n") == lines.join("\n")
   })
+}
+
+test "the program prints just what the game for that seed and rival does" (seed: Int, level: Level)
+    with scenarios {
+  expect_same_as_game(seed, level)
+}
+
+test "the whole of a long seed reaches the game" with scenarios {
+  expect_same_as_game(each(Int.min_value(), Int.max_value()), :bold)
 }
 
 test "a seed has to be a whole number, and a rival one of the three" with scenarios {
