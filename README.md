@@ -35,20 +35,42 @@ at most. Bold Pip takes the fastest route, and nudges when that pays. Sly Pip al
 nudges.
 
 ## What's proved
-- A step is heard exactly when its board's creak is louder than the combined snoring in that room
-  on that beat.
-- A step that's heard leads back to the last landing, and no other move loses ground.
-- A turn without a nudge changes nobody's snores. A nudge delays one sleeper's by exactly a beat,
-  and changes nothing else in the house.
-- The computer only chooses routes that the snores cover, and such a route isn't heard unless
-  somebody nudges.
+The claims are about the race as the program holds it. They stop before anything is printed.
+
+- **Being heard.** In a turn of the race, each child's moves are judged one to a beat, by the snores
+  as they are after any nudge. A step is heard exactly when its board's creak is louder than the
+  combined snoring in that room on that beat.
+- **Where you end up.** A child who is heard goes back to the last landing and loses the rest of the
+  turn. Any other child ends up where the moves lead, and loses no ground. A step goes to the next
+  board or landing, or straight across, and the way back passes the same boards in reverse.
+- **Snores.** A sleeper snores for the same beats of every cycle. A turn without a nudge changes
+  nobody's snores. A nudge delays one sleeper's by exactly a beat, and changes nothing else in the
+  house.
+- **The computer.** It only chooses routes that the snores cover, and such a route isn't heard
+  unless somebody nudges. So Pip never loses ground in a round in which you don't nudge. It only
+  nudges if that has you heard when you wouldn't have been.
+- **Houses.** Every seed's house has six different sleepers on six different cycles. A game reads no
+  clock or chance, so its seed, its rival and your lines decide it.
+- **A way home.** From anywhere in any game, whatever nudges there have been, there are moves that
+  get to the pantry and back unheard within 387 beats, if nobody nudges again. The other child may
+  still get there first. This leaves out the very end of the clock, which counts to 2^56.
+- **Winning.** Play stops on the beat when somebody is home. That child wins, or it's a tie if both
+  are.
+- **Looking ahead.** The steps behind `try` and the midstride line are worked out by the same rules
+  as the race, and the list of nudges that would expose you is exact. A line that isn't read as a
+  move or a nudge leaves the race as it was.
 
 ## What's only tested
-- The proofs take as given which beats a rhythm snores on, and which board a move leads to.
-- The printed forecast is the real snoring, and the race judges each typed move on its own beat.
-  A referee that reads only the printed lines checks this over generated games.
-- A seed always builds the same house, with six different cycles and a quiet way through.
-- The computer gets home if it's left alone, and picks good routes and nudges.
-- Reading commands, `try`, and who wins.
+- All that's printed. A referee that knows only the printed lines works out every line of generated
+  games, apart from spacing and what a stirring sleeper says: the forecast, both children's steps and
+  places on the chart, the midstride line and the ending. It also checks that `try` foretells what
+  then happens, and stops where the race would end.
+- Reading commands, and that the action that's played is the one that you typed.
+- That the seed and `--rival` reach the game, and the exit codes.
+- That a seed's house stays the same from one version to the next. Only house 7 is pinned.
+- That the computer gets home if it's left alone, and how well each level plays.
+- The proofs take a few short definitions as given: whose choice a beat is, which distance is home,
+  and each level's limits.
 
-Indexes and arithmetic are checked at run time where the compiler can't prove them safe.
+Indexes and arithmetic are checked at run time where the compiler can't prove them safe, and so is
+that the computer always finds a route. No proof says that a call never panics.
