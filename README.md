@@ -61,10 +61,10 @@ The claims are about the race as the program holds it. They stop before anything
   move or a nudge leaves the race as it was.
 
 ## What's only tested
-- All that's printed. A referee that knows only the printed lines works out every line of generated
-  games, apart from spacing and what a stirring sleeper says: the forecast, both children's steps and
-  places on the chart, the midstride line and the ending. It also checks that `try` foretells what
-  then happens, and stops where the race would end.
+- What's printed. In generated games, a referee that knows only the printed lines works out the
+  reply to each turn: the forecast, both children's steps and places on the chart, the midstride
+  line and the ending. It also checks that `try` foretells what then happens, and stops where the
+  race would end. Spacing is only checked on examples.
 - Reading commands, and that the action that's played is the one that you typed.
 - That the seed and `--rival` reach the game, and the exit codes.
 - That a seed's house stays the same from one version to the next. Only house 7 is pinned.
