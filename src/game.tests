@@ -66,3 +66,31 @@ test "the referee sees each child exposed, each ending, and the hundredth beat" 
   expect replies.contains(sight)
   expect replies.contains("You scurry") and replies.contains("Pip scurries")
 }
+
+// The reply to the last of these lines, which are given with commas between them.
+fn last_reply(seed: Int, level: Level, lines: Str) -> List<Text> {
+  var game = Game.new(seed, level), reply = List<Text>()
+  for line in lines.split(',') { reply = game.respond(line) }
+  reply
+}
+
+test "Pip goes home when nothing can stop that, though a nudge would gain more steps" {
+  lines = "a..a,a.aa,aa.a,aa..,nudge cook,.,aaaa,abbb,nudge rover,bbb,..bb,aaa,...a,aaaa,.a.a,aa.a,"
+    + "abbb,.,bbbb,...a,aaaa,aa"
+  expect last_reply(146, :bold, lines).last() == story.tell_ending(:won_by(:rival))
+}
+
+test "of two ways home, Pip takes the one that no nudge can expose" {
+  lines = "aa,.aaa,aab,bbbb,bbaa,bb,a.aa,aaa,a..a,aa.a,ab,.bbb,b,bbaa,a,nudge nana"
+  expect last_reply(517, :bold, lines).last() == story.tell_ending(:won_by(:rival))
+}
+
+test "Pip nudges a player who would otherwise be sure to win on the next turn" {
+  lines = "aaaa,aaab,bbbb,bbba,nudge rover,aaaa,bbba,nudge mum,a.aa,aaaa,aa,bbba,aaaa,aaaa"
+  expect last_reply(8, :bold, lines).any(line => line.contains("You scurry"))
+}
+
+test "sly Pip risks a nudge when the careful route is sure to lose" {
+  lines = "bbbb,aaaa,bbbb,.bbb,aaaa,a,aaaa,aa,nudge rover,aaaa,a.aa,aaa,.bbb,bb,bb"
+  expect last_reply(9, :sly, lines).last() == story.tell_ending(:tie)
+}
