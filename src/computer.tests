@@ -2,7 +2,7 @@ import ./builder { build_house }
 import ./course { Move, Place }
 import ./fixtures { grandpas_house, silent_house }
 import ./house { Side }
-import ./race { Child }
+import ./race { Child, Ending }
 
 const forward = Move.step(:a)
 
@@ -72,4 +72,76 @@ test "it gets home if it's left alone" (seed: Int, level: Level) {
   }
 
   expect race.ending() == :won_by(:rival)
+}
+
+// Every route that the level allows, whether or not it's quiet, and every nudge that exposes.
+fn allowed_actions(race: Race, level: Level) -> List<Action> {
+  var actions = List<Action>()
+  moves = [Move.wait, forward, Move.step(:b)]
+  for number in 0..81 {
+    route = [moves[number % 3], moves[number / 3 % 3], moves[number / 9 % 3], moves[number / 27]]
+    if route.count(move => move != :wait) <= level.max_steps { actions.push(:creep(route)) }
+  }
+
+  if level.nudges {
+    actions += exposing_nudges(race).map(room => Action.nudge(room))
+  }
+
+  actions
+}
+
+// Whether this action wins before the chooser's next turn. It finds out by playing every answer.
+fn wins_against_every_answer(race: Race, action: Action) -> Bool {
+  victory = Ending.won_by(race.chooser())
+  next = race.after(action)
+  if next.ending() is some(ending) { return ending == victory }
+  allowed_actions(next, :bold).all(answer => next.after(answer).ending() == victory)
+}
+
+fn loses_to_some_answer(race: Race, action: Action) -> Bool {
+  next = race.after(action)
+  if next.ending() is some(ending) { return ending == :won_by(race.chooser().other()) }
+  allowed_actions(next, :bold).any(answer => wins_against_every_answer(next, answer))
+}
+
+// It's the rival's choice, and the player is walking on along one room.
+fn finishes(seed: Int, turn: u8, player_side: Side, rival_side: Side) -> List<Race> {
+  house = build_house(seed)
+  var races = List<Race>()
+  for player_at in 36..40 {
+    for rival_at in 37..41 {
+      races.push(Race {
+        house,
+        beat: 4 * Int(turn) + 2,
+        player: Child {
+          place: Place { distance: player_at, side: player_side },
+          plan: [Move.step(player_side); 2],
+        },
+        rival: Child { place: Place { distance: rival_at, side: rival_side } },
+      })
+    }
+  }
+
+  races
+}
+
+test "it never passes up a sure win" (seed: Int, turn: u8, sides: (Side, Side), level: Level) {
+  for race in finishes(seed, turn, sides.0, sides.1) {
+    if allowed_actions(race, level).any(action => wins_against_every_answer(race, action)) {
+      expect wins_against_every_answer(race, choose(race, level))
+    }
+  }
+}
+
+test "it only leaves the player a sure win if it has to" (
+  seed: Int,
+  turn: u8,
+  sides: (Side, Side),
+  level: Level,
+) {
+  for race in finishes(seed, turn, sides.0, sides.1) {
+    if loses_to_some_answer(race, choose(race, level)) {
+      expect allowed_actions(race, level).all(action => loses_to_some_answer(race, action))
+    }
+  }
 }
