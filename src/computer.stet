@@ -1,5 +1,6 @@
 // How the computer chooses. It knows what the player knows: the house, the moves that the other
 // child has committed to, and the snores up to the end of the forecast.
+import ./course { finish_distance }
 import ./race { Action, Race, Route, Who, beats_between_choices, beats_per_turn, forecast_beats }
 import ./rhythm { Beat }
 import ./routes { exposing_nudges, furthest_reach, quiet_routes }
@@ -13,6 +14,9 @@ pub table Level | max_steps: Int     | nudges: Bool | is_wary: Bool {
   bold          | beats_per_turn     | true         | false
   sly           | beats_per_turn     | true         | true
 }
+
+// What an action settles by the end of the other child's next turn, from worst to best.
+type Outlook = sure_loss | open | sure_win
 
 pub fn choose(race: Race, level: Level) -> Action {
   // The computer never chooses a route that it knows will be heard.
@@ -43,9 +47,40 @@ pub fn choose(race: Race, level: Level) -> Action {
   choice
 }
 
+// No lead in steps makes up for a win that's passed up or given away, so the outlook comes first.
+fn worth(race: Race, action: Action, level: Level) -> (Int, Int) {
+  (Int(outlook(race, action)), promised_lead(race, action, level))
+}
+
+fn outlook(race: Race, action: Action) -> Outlook {
+  if is_sure_win(race, action) { return :sure_win }
+
+  next = race.after(action)
+  other = race.chooser().other()
+  is_lost = match next.ending() {
+    some(ending) => ending == :won_by(other)
+    none => quiet_routes(next.house, next.child(other).place, next.beat)
+      .any(found => found.end.is_home() and is_sure_win(next, :creep(found.route)))
+  }
+
+  if is_lost { :sure_loss } else { :open }
+}
+
+// Whether this action has the chooser home first within the turn, whatever the other child does.
+fn is_sure_win(race: Race, action: Action) -> Bool {
+  me = race.chooser()
+  next = race.after(action)
+  if next.ending() is some(ending) { return ending == :won_by(me) }
+
+  until = race.beat + beats_per_turn
+  prospect(next, me, until) >= finish_distance
+    and lead(next, me, until) > 0
+    and exposing_nudges(next).is_empty()
+}
+
 // The lead that this action promises the chooser by the end of the forecast. A wary child assumes
 // that the other will answer with the most damaging nudge.
-fn worth(race: Race, action: Action, level: Level) -> Int {
+fn promised_lead(race: Race, action: Action, level: Level) -> Int {
   me = race.chooser()
   until = race.beat + forecast_beats
   next = race.after(action)
