@@ -67,7 +67,7 @@ The claims are about the race as the program holds it. They stop before anything
   race would end. Spacing is only checked on examples.
 - Reading commands, and that the action that's played is the one that you typed.
 - That the seed and `--rival` reach the game, and the exit codes.
-- That a seed's house stays the same from one version to the next. Only house 7 is pinned.
+- That a seed's house stays the same from one version to the next. A thousand houses are pinned.
 - That the computer gets home if it's left alone, takes a win that nothing can stop, and keeps you
   from one if it can. The rest of how well each level plays is only checked on examples.
 - The proofs take a few short definitions as given: whose choice a beat is, which distance is home,

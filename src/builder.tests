@@ -37,3 +37,23 @@ test "house 7 is as it was" {
     "Mum 8 [4, 2, 3, 4, 2, 4]",
   ]
 }
+
+test "a thousand houses, and those at both ends of the seeds, are as they were" {
+  var checksum = 0
+  for seed in List.filled_by(1000, at => at - 500) + [Int.min_value(), Int.max_value()] {
+    for room in build_house(seed).rooms {
+      rhythm = room.rhythm
+      var numbers: List<Int> = [
+        Int(room.sleeper),
+        rhythm.cycle,
+        rhythm.length,
+        rhythm.volume,
+        rhythm.start,
+      ]
+      for creak in room.creaks { numbers.push(creak) }
+      for number in numbers { checksum = (31 * checksum + number) % 1_000_000_007 }
+    }
+  }
+
+  expect checksum == 828995389
+}
