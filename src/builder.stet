@@ -54,8 +54,8 @@ fn random_room(edit rng: Rng, sleeper: Sleeper, cycle: Cycle, is_tricky: Bool) -
 fn random_rhythm(edit rng: Rng, cycle: Cycle) -> Rhythm {
   Rhythm {
     cycle,
-    length: rng.between(cycle.ceil_div(3), cycle.ceil_div(2)),
-    volume: rng.between(3, 5),
+    length: roll(edit rng, cycle.ceil_div(3), cycle.ceil_div(2)),
+    volume: roll(edit rng, 3, 5),
     start: rng.below(cycle),
   }
 }
@@ -66,7 +66,7 @@ fn random_creaks(
   loudest: Loudness,
 ) -> [Loudness; boards_per_room] {
   var creaks: [Loudness; boards_per_room] = [0; boards_per_room]
-  for edit creak in creaks { creak = rng.between(softest, loudest) }
+  for edit creak in creaks { creak = roll(edit rng, softest, loudest) }
   creaks
 }
 
@@ -74,4 +74,14 @@ fn tricky_creaks(edit rng: Rng, volume: Loudness) -> [Loudness; boards_per_room]
   var creaks = random_creaks(edit rng, 0, 3)
   creaks[rng.below(boards_per_room)] = volume + 1
   creaks
+}
+
+// `Rng.between` may give other numbers in a later release of Stet, which would rebuild every seed's
+// house. `below` and `sample` are promised not to.
+fn roll(edit rng: Rng, low: Int, high: Int) -> Int {
+  require low <= high
+
+  claim low <= result <= high
+
+  low + rng.below(high - low + 1)
 }
