@@ -67,6 +67,10 @@ fn Game.play_round(edit self, action: Action) -> List<Text> {
   // Pip never loses ground unless the player nudges.
   claim if action is :creep(_) { @race.rival.place.distance >= old @race.rival.place.distance }
 
+  // Once the player's action has ended the race, nothing more is played.
+  spec halfway = (old @race).after(action)
+  claim if halfway.ending() is not none { @race == halfway }
+
   var lines = play(edit @race, action)
   if @race.ending() is none { lines += play(edit @race, computer.choose(@race, @level)) }
   lines + @situation()
