@@ -9,6 +9,16 @@ SPEC.md is a short brief. These are the readings that were chosen where it's sil
 - **What does a nudge cost, and who's in reach?** It takes the whole turn. Any sleeper can be nudged
   from anywhere, any number of times.
 - **Is the second child always the computer?** Yes.
+- **Should a race that's going nowhere be a draw?** It isn't, and only `quit` ends it. Pip doesn't
+  learn, so the same nudges can send it back forever. In house 352, type `aaab`, `b.b`, `.bba`,
+  `a..a`, `aaaa`, `.aaa` and `a..a`, and then `nudge uncle` and `.` by turns. The alternative is a
+  limit on beats, or a tie when a position repeats.
+- **What does a nudge do just after a snore?** The whole rhythm slides, so the beat that has just
+  gone is heard again, and that snore lasts a beat longer. A nudge can therefore add cover at once.
+  The alternative is to put off only the next snore.
+- **Should `try` warn that Pip could still get home first?** It can't know the moves that Pip has
+  yet to choose, and says nothing of them. So it can show you reaching the attic on a turn's third
+  or fourth beat, in a race that Pip then wins or ties.
 
 ## Rules that must always hold
 1. My step is heard exactly when its creak is louder than the combined snoring in that room on that
@@ -38,7 +48,7 @@ SPEC.md is a short brief. These are the readings that were chosen where it's sil
 - Once the player has reached the pantry, the chart lists each room's boards in reverse, so that they
   still read from left to right. Its heading shows the last two digits of each beat.
 - `try` shows no beat after the race would end, and says so if Pip's committed steps would end it.
-  It can't know the moves that Pip has yet to choose.
 - A blank line shows the chart again. A line that isn't understood costs nothing.
-- A seed is any 64-bit whole number. The program exits with 0 when the race or the input ends, with 1
-  if the input can't be read, and with 2 for a wrong argument.
+- A seed is any whole number from -2^63 to 2^63 - 1.
+- The program exits with 0 when the race or the input ends, 1 if the input can't be read, 2 for a
+  wrong argument, 101 if the output can't be written, and 141 if its reader has gone.

@@ -29,10 +29,10 @@ snoring there on beat 0 is only 1. `.aaa` waits a beat, and is quiet.
 | `try bbbb`, `try nudge dad` | See what would happen, at no cost. |
 | `look`, `help`, `quit` | See the chart again, read the rules, or stop. |
 
-Pip chooses halfway through your turn, and you halfway through Pip's. So your first two steps are
-certain, and a nudge can expose your last two. Drowsy Pip never nudges, and takes three steps a turn
-at most. Bold Pip takes the fastest route, and nudges when that pays. Sly Pip also allows for your
-nudges.
+Pip chooses halfway through your turn, and you halfway through Pip's. So a turn's first two beats
+are certain, and a nudge can expose a step on its last two. Drowsy Pip never nudges, and takes three
+steps a turn at most. Bold Pip goes as far as it can within the forecast, and nudges when that pays.
+Sly Pip also allows for your nudges.
 
 ## What's proved
 The claims are about the race as the program holds it. They stop before anything is printed.
@@ -56,9 +56,9 @@ The claims are about the race as the program holds it. They stop before anything
   still get there first. This leaves out the very end of the clock, which counts to 2^56.
 - **Winning.** Play stops on the beat when somebody is home. That child wins, or it's a tie if both
   are.
-- **Looking ahead.** The steps behind `try` and the midstride line are worked out by the same rules
-  as the race, and the list of nudges that would expose you is exact. A line that isn't read as a
-  move or a nudge leaves the race as it was.
+- **Looking ahead.** Moves are rehearsed by the same rules as the race, and the list of nudges that
+  would expose them is exact. That `try` and the midstride line rehearse the right moves is only
+  tested. A line that isn't read as a move or a nudge leaves the race as it was.
 
 ## What's only tested
 - What's printed. In generated games, a referee that knows only the printed lines works out the
