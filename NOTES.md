@@ -1,36 +1,27 @@
 # Notes
 
 ## Open questions
-SPEC.md is a short brief. These are the readings that were chosen where it's silent.
-
-- **How many steps are "several", and how can a rival be in midstride?** A turn is four beats on one
-  shared clock, and the two children's turns start two beats apart. So whoever is choosing finds the
-  other with two committed moves still to make.
-- **What does a nudge cost, and who's in reach?** It takes the whole turn. Any sleeper can be nudged
-  from anywhere, any number of times.
-- **Is the second child always the computer?** Yes.
-- **Should a race that's going nowhere be a draw?** It isn't, and only `quit` ends it. Pip doesn't
-  learn, so the same nudges can send it back forever. In house 352, type `aaab`, `b.b`, `.bba`,
-  `a..a`, `aaaa`, `.aaa` and `a..a`, and then `nudge uncle` and `.` by turns. The alternative is a
-  limit on beats, or a tie when a position repeats.
-- **What does a nudge do just after a snore?** The whole rhythm slides, so the beat that has just
-  gone is heard again, and that snore lasts a beat longer. A nudge can therefore add cover at once.
-  The alternative is to put off only the next snore.
-- **Should `try` warn that Pip could still get home first?** It can't know the moves that Pip has
-  yet to choose, and says nothing of them. So it can show you reaching the attic on a turn's third
-  or fourth beat, in a race that Pip then wins or ties.
+- **Is a route safe if the race will be over before Pip could nudge?** Any quiet one is, since no
+  nudge can then come, and `try` warns of none. This matters only when Pip's committed steps take it
+  home. The alternative is to judge the route as if the race went on.
 
 ## Rules that must always hold
 1. My step is heard exactly when its creak is louder than the combined snoring in that room on that
    beat.
-2. If I'm heard, I go back to the last landing that I reached. Nothing else ever sets me back.
-3. The printed snore forecast holds until somebody nudges a sleeper.
+2. If I'm heard, I go back to the last landing that I reached. Nothing else ever sets me back, in
+   the race that remains after any `undo` or `retry`.
+3. In that race, the printed snore forecast holds until somebody nudges a sleeper.
 4. A nudge delays that sleeper's rhythm by one beat, and changes nothing else in the house.
 5. The computer never chooses a route that it already knows will be heard.
 6. A seed always builds the same house, whose sleepers all snore on different cycles.
 7. There's always a quiet way to the pantry and back, however the sleepers have been nudged so far.
+8. If I play the hint, I'm not heard on that turn, whatever Pip does.
+9. After going back, the game goes on exactly as if the forgotten turns had never been typed.
+10. Asking for a hint or a recap never changes the race.
 
 ## Other rules
+- The second child is always the computer.
+- A turn is four beats on one shared clock, and the two children's turns start two beats apart.
 - The player starts on beat 0, and Pip on beat 2. Getting home on the same beat is a tie.
 - A house has three floors, each with two rooms of six boards, and a sleeper in each room.
 - A snore is at full volume in its own room, and at half, rounded down, in the rooms beside, above
@@ -41,6 +32,9 @@ SPEC.md is a short brief. These are the readings that were chosen where it's sil
 - Crossing to the other room is a step onto the board alongside, and is judged in that room.
 - A turn of fewer than four moves is filled out with waits. Being heard forfeits the rest of a turn.
 - A sleeper who hears a step keeps the same rhythm.
+- A nudge takes the whole turn. Any sleeper can be nudged from anywhere, any number of times.
+- A nudge slides the whole rhythm, so one that comes just after a snore makes it last a beat longer.
+- There's no draw, and no limit on beats. The same nudges can send Pip back forever.
 - Each child sees the other's committed moves, and twelve beats of snores.
 - The computer only nudges to have the player heard. It has no randomness.
 - The computer always takes a win that it can finish this turn and that nothing can stop. If its
@@ -48,7 +42,27 @@ SPEC.md is a short brief. These are the readings that were chosen where it's sil
 - Once the player has reached the pantry, the chart lists each room's boards in reverse, so that they
   still read from left to right. Its heading shows the last two digits of each beat.
 - `try` shows no beat after the race would end, and says so if Pip's committed steps would end it.
-- A blank line shows the chart again. A line that isn't understood costs nothing.
+  It says nothing of the moves that Pip has yet to choose, which may still win or tie.
+- During the race, a blank line shows the chart again. A line that isn't understood costs nothing.
+- A child's best finish is the earliest beat on which they could be home, if nobody nudged again.
+  They see out the turn that they're in, with its waits and any setback, and then move quietly, up
+  to a step a beat, whatever Pip's level. Pip waits out beats 0 and 1. For a child who is home, it's
+  the beat of arrival. The player's lead is Pip's best finish minus their own.
+- A route is safe if it's quiet and no nudge halfway through could expose it. Against drowsy Pip,
+  every quiet route is safe.
+- The hint's route is the safe one with the earliest best finish. Ties go to the one that ends
+  furthest along, then to the fewest steps, then to dictionary order, with dot before a before b.
+- That route is the hint if it gets the player home within the turn, and before Pip's best finish.
+  Otherwise a nudge that leaves a greater lead is, whether or not it exposes Pip. Of those it's the
+  one with the greatest lead, and on a tie the sleeper highest on the chart.
+- A hint shows both best finishes as they'd be once the player was committed to it.
+- A recap has row 0 for the start, and a row for each turn: what was played, the hint before it,
+  both best finishes where play then stopped, and who was heard or nudged by Pip, in the order told.
+  If the lead ever fell from one row to the next, it names the greatest fall, the earliest on a tie.
+- `retry N` goes back to just before turn N, and `undo` to just before the last turn. The later
+  turns are forgotten. Anything after `retry` but the number of a turn played changes nothing.
+- After an ending, only `recap`, `undo`, `retry`, `help` (or `?`) and `quit` (or `q`) work, and
+  going back resumes the race. Any other line, even a blank one, is told that the race is over.
 - A seed is any whole number from -2^63 to 2^63 - 1.
-- The program exits with 0 when the race or the input ends, 1 if the input can't be read, 2 for a
+- The program exits with 0 on `quit` or when the input ends, 1 if the input can't be read, 2 for a
   wrong argument, 101 if the output can't be written, and 141 if its reader has gone.
