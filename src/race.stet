@@ -36,6 +36,12 @@ pub fn Race.chooser(self) -> Who {
   if @beat % beats_per_turn == 0 { :player } else { :rival }
 }
 
+// The beat on which this child's next turn begins, which is now if they're about to choose.
+pub fn Race.next_turn(self, who: Who) -> Beat {
+  first_turn = if who is :player { 0 } else { beats_between_choices }
+  @beat + (first_turn - @beat).floor_mod(beats_per_turn)
+}
+
 pub fn Race.ending(self) -> Ending? {
   // Whoever is home alone wins, and the race goes on only while nobody is.
   claim every who: Who {
