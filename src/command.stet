@@ -1,9 +1,9 @@
-// Reads a line that the player typed.
+// Reads a line that the player typed, and writes an action the same way.
 import ./course { Move }
 import ./house { House, RoomId }
 import ./race { Action, Route, beats_per_turn }
 
-pub type Command = act(Action) | preview(Action) | look | help | quit
+pub type Command = act(Action) | preview(Action) | hint | look | help | quit
 
 pub table Mistake | message: Str {
   unknown         | "I didn't follow that. Type moves such as aa.b, or help."
@@ -17,6 +17,7 @@ pub fn parse_command(line: Str, house: House) -> Command {
   words = lowered.words().list()
   match words {
     [] | ["look"] => :look
+    ["hint"] => :hint
     ["help"] | ["?"] => :help
     ["quit"] | ["q"] => :quit
     ["try"] => fail Mistake.nothing_to_try
@@ -52,4 +53,12 @@ table parse_move(key: u8) -> Move? {
   'b'  => :step(:b)
   '.'  => :wait
   else => none
+}
+
+// An action as it's typed, with all four moves of a route.
+pub fn spell(action: Action, house: House) -> Text {
+  match action {
+    :creep(route) => route.map(move => if move is :step(side) { side.name } else { "." }).join("")
+    :nudge(room) => "nudge {house.rooms[room].sleeper.name}"
+  }
 }

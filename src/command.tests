@@ -26,3 +26,7 @@ test "a slip isn't taken for a move" {
 test "any line is either a command or a mistake" (line: Text) {
   _ = parse(line) catch mistake { expect not mistake.message.is_empty() }
 }
+
+test "an action that's spelled out reads back the same" (action: Action) {
+  expect parse(spell(action, silent_house(0))) == :act(action)
+}

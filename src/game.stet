@@ -1,8 +1,10 @@
 // A game as the player meets it: a line comes in, and lines go out.
 import ./builder { build_house }
 import ./chart { chart, sleeper_chart }
-import ./command { parse_command }
+import ./command { parse_command, spell }
 import ./computer { Level }
+import ./finish { best_finishes }
+import ./hint { hint }
 import ./preview { preview }
 import ./race { Action, Race, Who, beats_between_choices, beats_per_turn }
 import ./rhythm { Beat }
@@ -50,6 +52,7 @@ pub fn Game.respond(edit self, line: Str) -> List<Text> uses nothing {
   match command {
     :act(action) => @play_round(action)
     :preview(action) => preview(@race, action) + [prompt]
+    :hint => [@hint_line(), prompt]
     :look => @situation()
     :help => help_lines() + ["", prompt]
     :quit => {
@@ -60,6 +63,12 @@ pub fn Game.respond(edit self, line: Str) -> List<Text> uses nothing {
 }
 
 fn help_lines() -> List<Text> { help.lines().map(line => "{line}") }
+
+fn Game.hint_line(self) -> Text {
+  action = hint(@race, @level)
+  finishes = story.tell_finishes(best_finishes(@race.after(action)))
+  "Hint: {spell(action, @race.house)} (best finish: {finishes})"
+}
 
 fn Game.play_round(edit self, action: Action) -> List<Text> {
   require not @is_over()

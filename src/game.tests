@@ -2,8 +2,9 @@ import ./referee { Referee }
 
 test "looking, trying and mistyping cost no time" {
   var game = Game.new(7, :bold)
-  reply =
-    game.respond(each("", "look", "help", "try aaaa", "try nudge dad", "aaaaa", "nudge pip", "run"))
+  reply = game.respond(
+    each("", "look", "help", "hint", "try aaaa", "try nudge dad", "aaaaa", "nudge pip", "run")
+  )
   expect reply.last() == prompt and game == Game.new(7, :bold)
 }
 
@@ -93,4 +94,10 @@ test "Pip nudges a player who would otherwise be sure to win on the next turn" {
 test "sly Pip risks a nudge when the careful route is sure to lose" {
   lines = "bbbb,aaaa,bbbb,.bbb,aaaa,a,aaaa,aa,nudge rover,aaaa,a.aa,aaa,.bbb,bb,bb"
   expect last_reply(9, :sly, lines).last() == story.tell_ending(:tie)
+}
+
+test "a hint gives an action and both best finishes, and allows for Pip's level" {
+  expect last_reply(7, :bold, "hint") == ["Hint: bbbb (best finish: you 47, Pip 54)", prompt]
+  expect last_reply(4, :drowsy, "hint") == ["Hint: aa.a (best finish: you 50, Pip 50)", prompt]
+  expect last_reply(4, :sly, " Hint ") == ["Hint: aa.. (best finish: you 50, Pip 50)", prompt]
 }

@@ -14,4 +14,6 @@ through Pip's, so a nudge can expose the last two steps of either.
                 that room, or straight across from the other one. A dot waits.
   nudge NAME    spend your turn to delay that sleeper's snores by a beat
   try ...       see what some moves or a nudge would do, without committing
+  hint          get a safe turn, and each child's best finish: the first beat
+                on which they could be home, if nobody nudged again
   look, help, quit

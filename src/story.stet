@@ -1,5 +1,6 @@
 // Tells the player what has happened, and what's about to.
 import ./course { Outcome, Place, finish_distance, pantry_distance, steps_per_floor }
+import ./finish { Finishes }
 import ./house { Board, House, RoomId, Sleeper }
 import ./names { child_name, landing_names }
 import ./race { Ending, Event, Race, Who }
@@ -73,6 +74,8 @@ pub fn tell_nudge(who: Who, house: House, room: RoomId) -> Text {
 pub fn tell_standings(race: Race) -> Text {
   "Steps to go: you {steps_to_go(race.player.place)}, Pip {steps_to_go(race.rival.place)}."
 }
+
+pub fn tell_finishes(finishes: Finishes) -> Text { "you {finishes.player}, Pip {finishes.rival}" }
 
 fn steps_to_go(place: Place) -> Text {
   goal = Place { distance: if place.is_returning() { finish_distance } else { pantry_distance } }

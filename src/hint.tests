@@ -1,0 +1,87 @@
+import ./builder { build_house }
+import ./course { Move, Place }
+import ./fixtures { grandpas_house, silent_house }
+import ./race { Child }
+
+const forward = Move.step(:a)
+
+fn hinted(race: Race, level: Level) -> Text { spell(hint(race, level), race.house) }
+
+test "of routes that are as good, it takes the fewest steps, and then dictionary order" {
+  expect hinted(Race { house: silent_house(0) }, :bold) == "aaaa"
+
+  player = Child { place: Place { distance: 41 } }
+  expect hinted(Race { house: silent_house(0), player }, :bold) == "a..."
+}
+
+test "it only stakes a step on the first beat of a snore against drowsy Pip" {
+  child = Child { place: Place { distance: 39 } }
+  race = Race { house: grandpas_house(4), beat: 4, player: child, rival: child }
+  expect hinted(race, :drowsy) == "..aa"
+  expect hinted(race, each(:bold, :sly)) == "...a"
+}
+
+test "a route is safe if Pip will be home before it could nudge" {
+  var house = grandpas_house(4)
+  house.rooms[0].creaks = [0, 4, 4, 4, 4, 4]
+  race = Race {
+    house,
+    beat: 4,
+    player: Child { place: Place { distance: 39 } },
+    rival: Child { place: Place { distance: 40 }, plan: [forward; 2] },
+  }
+
+  expect best_safe_route(race, :bold).route == [:wait, :wait, forward, forward]
+}
+
+// Grandpa's snore begins on beat 16, and covers Pip's steps. A nudge to him would send Pip back.
+fn near_the_attic(player_at: Int, rival_at: Int) -> Race {
+  Race {
+    house: grandpas_house(4),
+    beat: 16,
+    player: Child { place: Place { distance: player_at } },
+    rival: Child { place: Place { distance: rival_at }, plan: [forward; 2] },
+  }
+}
+
+test "a route that wins comes before a nudge with a greater lead" {
+  race = near_the_attic(player_at: 40, rival_at: 39)
+  expect hinted(race, :bold) == "aa.."
+  expect lead_after(race, :nudge(0)) > lead_after(race, hint(race, :bold))
+}
+
+test "a route that only ties doesn't" {
+  expect hinted(near_the_attic(player_at: 40, rival_at: 40), :bold) == "nudge grandpa"
+}
+
+// Every way for Pip to spend the rest of the player's turn.
+fn answers(level: Level) -> List<Action> {
+  moves = [Move.wait, forward, Move.step(:b)]
+  routes = List.filled_by(9, number => {
+    Action.creep([moves[number % 3], moves[number / 3], :wait, :wait])
+  })
+
+  if level.nudges {
+    routes + List.filled_by(room_count, room => Action.nudge(room))
+  } else {
+    routes
+  }
+}
+
+test "a player who takes the hint isn't heard, whatever Pip does" (
+  seed: Int,
+  level: Level,
+  turn: u8,
+  place: Place,
+  rival: Child,
+) {
+  var race = Race { house: build_house(seed), beat: 4 * Int(turn), player: Child { place }, rival }
+  if race.ending() is not none { return }
+
+  first_half = race.play(hint(race, level))
+  for answer in answers(level) {
+    var next = copy race, events = copy first_half
+    if next.ending() is none { events += next.play(answer) }
+    expect not events.any(event => event.who == :player and event.outcome is :heard(_))
+  }
+}
