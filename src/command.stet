@@ -3,7 +3,7 @@ import ./course { Move }
 import ./house { House, RoomId }
 import ./race { Action, Route, beats_per_turn }
 
-pub type Command = act(Action) | preview(Action) | hint | look | help | quit
+pub type Command = act(Action) | preview(Action) | hint | recap | look | help | quit
 
 pub table Mistake | message: Str {
   unknown         | "I didn't follow that. Type moves such as aa.b, or help."
@@ -18,6 +18,7 @@ pub fn parse_command(line: Str, house: House) -> Command {
   match words {
     [] | ["look"] => :look
     ["hint"] => :hint
+    ["recap"] => :recap
     ["help"] | ["?"] => :help
     ["quit"] | ["q"] => :quit
     ["try"] => fail Mistake.nothing_to_try

@@ -7,6 +7,7 @@ import ./finish { best_finishes }
 import ./hint { hint }
 import ./preview { preview }
 import ./race { Action, Race, Who, beats_between_choices, beats_per_turn }
+import ./recap { Turn, recap }
 import ./rhythm { Beat }
 import ./story
 import ./way_home { has_way_home, patient_beats, steady_rooms_lead_home }
@@ -14,7 +15,7 @@ import ./way_home { has_way_home, patient_beats, steady_rooms_lead_home }
 const help: Str = embed "help.txt"
 const prompt = "Your move? (such as aa.b, nudge NAME, try aa.b, or help)"
 
-pub type Game { race: Race, level: Level, has_quit: Bool = false }
+pub type Game { race: Race, level: Level, turns: List<Turn> = [], has_quit: Bool = false }
   claim @race.house.has_steady_rooms()
 
   // Between lines it's the player's choice, and the rest of Pip's turn is covered by the snores.
@@ -53,6 +54,7 @@ pub fn Game.respond(edit self, line: Str) -> List<Text> uses nothing {
     :act(action) => @play_round(action)
     :preview(action) => preview(@race, action) + [prompt]
     :hint => [@hint_line(), prompt]
+    :recap => recap(@turns, @race, @level) + [prompt]
     :look => @situation()
     :help => help_lines() + ["", prompt]
     :quit => {
@@ -80,8 +82,11 @@ fn Game.play_round(edit self, action: Action) -> List<Text> {
   spec halfway = (old @race).after(action)
   claim if halfway.ending() is not none { @race == halfway }
 
+  before = copy @race
   var lines = play(edit @race, action)
-  if @race.ending() is none { lines += play(edit @race, computer.choose(@race, @level)) }
+  answer = if @race.ending() is none { computer.choose(@race, @level) } else { none }
+  if answer is some(pips_action) { lines += play(edit @race, pips_action) }
+  @turns.push(Turn { before, action, answer })
   lines + @situation()
 }
 

@@ -3,7 +3,18 @@ import ./referee { Referee }
 test "looking, trying and mistyping cost no time" {
   var game = Game.new(7, :bold)
   reply = game.respond(
-    each("", "look", "help", "hint", "try aaaa", "try nudge dad", "aaaaa", "nudge pip", "run")
+    each(
+      "",
+      "look",
+      "help",
+      "hint",
+      "recap",
+      "try aaaa",
+      "try nudge dad",
+      "aaaaa",
+      "nudge pip",
+      "run",
+    )
   )
   expect reply.last() == prompt and game == Game.new(7, :bold)
 }
@@ -100,4 +111,16 @@ test "a hint gives an action and both best finishes, and allows for Pip's level"
   expect last_reply(7, :bold, "hint") == ["Hint: bbbb (best finish: you 47, Pip 54)", prompt]
   expect last_reply(4, :drowsy, "hint") == ["Hint: aa.a (best finish: you 50, Pip 50)", prompt]
   expect last_reply(4, :sly, " Hint ") == ["Hint: aa.. (best finish: you 50, Pip 50)", prompt]
+}
+
+test "a recap has a row for the start and for each turn, with hints that weren't asked for" {
+  expect last_reply(7, :bold, ".aaa,aaaa,nudge uncle,recap").join("\n") == """
+    Turn  Played         Hint           Best finish
+    0                                   you 47, Pip 54
+    1     .aaa           bbbb           you 54, Pip 54
+    2     aaaa           .aa.           you 55, Pip 54  You were heard.
+    3     nudge uncle    .aaa           you 63, Pip 52
+    Your lead fell most on turn 3, by 10.
+    {prompt}
+    """
 }

@@ -16,4 +16,5 @@ through Pip's, so a nudge can expose the last two steps of either.
   try ...       see what some moves or a nudge would do, without committing
   hint          get a safe turn, and each child's best finish: the first beat
                 on which they could be home, if nobody nudged again
+  recap         go over the turns so far, and see where you lost your lead
   look, help, quit

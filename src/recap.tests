@@ -1,0 +1,42 @@
+import ./course { Move, Place }
+import ./fixtures { grandpas_house, silent_house }
+import ./race { Child }
+
+const forward = Move.step(:a)
+
+fn fall_in(leads: [Int]) -> Text? {
+  tell_greatest_fall(leads.map(lead => Finishes { player: 50, rival: 50 + lead }))
+}
+
+test "the greatest fall is from one row to the next, and the earliest on a tie" {
+  expect fall_in([5, 4, 3, 2, 0, 1]) == "Your lead fell most on turn 4, by 2."
+  expect fall_in([0, -3, 4, 1]) == "Your lead fell most on turn 1, by 3."
+}
+
+test "a lead that never fell isn't mentioned" {
+  expect fall_in([-3]) is none
+  expect fall_in([-3, -3, 2, 2]) is none
+}
+
+test "a turn's incidents are in the order that they were told" {
+  child = Child { place: Place { distance: 2 } }
+  before = Race { house: grandpas_house(4), beat: 4, player: child, rival: child }
+  ambush = Turn { before, action: :creep([:wait, :wait, forward, forward]), answer: :nudge(0) }
+  expect ambush.incidents() == ["Pip nudged Grandpa.", "You were heard."]
+
+  blunder = Turn { before, action: :creep([forward; 4]), answer: :nudge(1) }
+  expect blunder.incidents() == ["You were heard.", "Pip nudged Nana."]
+}
+
+test "the player's own nudge isn't an incident, but Pip's being heard is" {
+  rival = Child { place: Place { distance: 2 }, plan: [forward; 2] }
+  before = Race { house: grandpas_house(4), beat: 16, rival }
+  expect Turn { before, action: :nudge(0), answer: none }.incidents() == ["Pip was heard."]
+}
+
+test "long finishes are still set apart from the incidents" {
+  before = Race { house: silent_house(0), beat: 100 }
+  turn = Turn { before, action: :nudge(0), answer: :nudge(1) }
+  expect recap([turn], before.after(:nudge(0)).after(:nudge(1)), :bold)[2]
+    == "1     nudge grandpa  aaaa           you 145, Pip 147  Pip nudged Nana."
+}
