@@ -3,7 +3,17 @@ import ./course { Move }
 import ./house { House, RoomId }
 import ./race { Action, Route, beats_per_turn }
 
-pub type Command = act(Action) | preview(Action) | hint | recap | look | help | quit
+// A retry holds none if it isn't followed by just a number.
+pub type Command =
+  | act(Action)
+  | preview(Action)
+  | hint
+  | recap
+  | undo
+  | retry(Int?)
+  | look
+  | help
+  | quit
 
 pub table Mistake | message: Str {
   unknown         | "I didn't follow that. Type moves such as aa.b, or help."
@@ -19,6 +29,9 @@ pub fn parse_command(line: Str, house: House) -> Command {
     [] | ["look"] => :look
     ["hint"] => :hint
     ["recap"] => :recap
+    ["undo"] => :undo
+    ["retry", number] => :retry(number.to_int())
+    ["retry", ..] => :retry(none)
     ["help"] | ["?"] => :help
     ["quit"] | ["q"] => :quit
     ["try"] => fail Mistake.nothing_to_try

@@ -30,3 +30,10 @@ test "any line is either a command or a mistake" (line: Text) {
 test "an action that's spelled out reads back the same" (action: Action) {
   expect parse(spell(action, silent_house(0))) == :act(action)
 }
+
+test "retry takes one number" {
+  expect parse(each("retry 12", " Retry  012 ")) == :retry(12)
+  expect parse(each("retry", "retry two", "retry 1 2", "retry 1.0", "retry 99999999999999999999"))
+    == :retry(none)
+  expect parse(each("retry1", "undo 1", "hint a", "recap 1", "try hint")) fails :unknown
+}

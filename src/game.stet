@@ -46,8 +46,11 @@ pub fn Game.opening(self) -> List<Text> { help_lines() + @situation() }
 pub fn Game.respond(edit self, line: Str) -> List<Text> uses nothing {
   require not @is_over()
 
-  // Only an action changes the race. Looking, trying and mistyping are free.
-  claim if not (parse_command(line, old @race.house) returns :act(_)) { @race == old @race }
+  // Only an action or going back changes the race. Hints, recaps, looking, trying and mistyping are
+  // free.
+  claim if not (parse_command(line, old @race.house) returns :act(_) | :undo | :retry(_)) {
+    @race == old @race and @turns == old @turns
+  }
 
   command = parse_command(line, @race.house) catch mistake { return [mistake.message, prompt] }
   match command {
@@ -55,6 +58,8 @@ pub fn Game.respond(edit self, line: Str) -> List<Text> uses nothing {
     :preview(action) => preview(@race, action) + [prompt]
     :hint => [@hint_line(), prompt]
     :recap => recap(@turns, @race, @level) + [prompt]
+    :undo => @go_back(@turns.size)
+    :retry(number) => @go_back(number)
     :look => @situation()
     :help => help_lines() + ["", prompt]
     :quit => {
@@ -70,6 +75,17 @@ fn Game.hint_line(self) -> Text {
   action = hint(@race, @level)
   finishes = story.tell_finishes(best_finishes(@race.after(action)))
   "Hint: {spell(action, @race.house)} (best finish: {finishes})"
+}
+
+// Turns are numbered from 1.
+fn Game.go_back(edit self, turn: Int?) -> List<Text> {
+  if turn is some(number) and 1 <= number <= @turns.size {
+    @race = @turns[number - 1].before
+    @turns.truncate(number - 1)
+    return ["Back to just before turn {number}."] + @situation()
+  }
+
+  ["There's no such turn to go back to.", prompt]
 }
 
 fn Game.play_round(edit self, action: Action) -> List<Text> {

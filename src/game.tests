@@ -80,10 +80,15 @@ test "the referee sees each child exposed, each ending, and the hundredth beat" 
 }
 
 // The reply to the last of these lines, which are given with commas between them.
-fn last_reply(seed: Int, level: Level, lines: Str) -> List<Text> {
-  var game = Game.new(seed, level), reply = List<Text>()
-  for line in lines.split(',') { reply = game.respond(line) }
+fn Game.type_lines(edit self, lines: Str) -> List<Text> {
+  var reply = List<Text>()
+  for line in lines.split(',') { reply = @respond(line) }
   reply
+}
+
+fn last_reply(seed: Int, level: Level, lines: Str) -> List<Text> {
+  var game = Game.new(seed, level)
+  game.type_lines(lines)
 }
 
 test "Pip goes home when nothing can stop that, though a nudge would gain more steps" {
@@ -123,4 +128,60 @@ test "a recap has a row for the start and for each turn, with hints that weren't
     Your lead fell most on turn 3, by 10.
     {prompt}
     """
+}
+
+test "going back says so, and then shows what look did before that turn" {
+  reply = last_reply(7, :bold, each(".aaa,nudge dad,undo", ".aaa,nudge dad,bb,retry 2"))
+  expect reply[0] == "Back to just before turn 2."
+  expect reply[1..] == last_reply(7, :bold, ".aaa,look")
+}
+
+test "only a turn that has been played, and not forgotten, can be gone back to" {
+  (lines, line) = each(
+    ("look", "undo"),
+    ("look", "retry 1"),
+    ("a,undo", "undo"),
+    ("a,a,retry 2", "retry 2"),
+    ("a,a", each("retry", "retry 0", "retry -1", "retry 3", "retry -9223372036854775808")),
+  )
+
+  var game = Game.new(7, :bold)
+  _ = game.type_lines(lines)
+  before = copy game
+  expect game.respond(line) == ["There's no such turn to go back to.", prompt] and game == before
+}
+
+type Step = act(Action) | undo | retry(TurnNumber) | hint | recap
+type TurnNumber = Int where 0 <= it <= 5
+type Steps = List<Step> where it.size <= 24
+
+test "a game is the same as one in which only the remaining turns were typed" (
+  seed: Int,
+  level: Level,
+  steps: Steps,
+) {
+  var game = Game.new(seed, level), remaining = List<Text>()
+  for step in steps {
+    if game.is_over() { break }
+
+    line = match step {
+      :act(action) => typed(action, game.race)
+      :undo => "undo"
+      :retry(number) => "retry {number}"
+      :hint => "hint"
+      :recap => "recap"
+    }
+
+    _ = game.respond(line)
+    match step {
+      :act(_) => remaining.push(line)
+      :undo => _ = remaining.pop()
+      :retry(number) => if number >= 1 { remaining.truncate(number - 1) }
+      :hint | :recap => {}
+    }
+  }
+
+  var direct = Game.new(seed, level)
+  for line in remaining { _ = direct.respond(line) }
+  expect game == direct
 }

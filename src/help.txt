@@ -17,4 +17,6 @@ through Pip's, so a nudge can expose the last two steps of either.
   hint          get a safe turn, and each child's best finish: the first beat
                 on which they could be home, if nobody nudged again
   recap         go over the turns so far, and see where you lost your lead
+  undo          take back your last turn
+  retry N       go back to just before turn N
   look, help, quit
