@@ -13,9 +13,16 @@ import ./story
 import ./way_home { has_way_home, patient_beats, steady_rooms_lead_home }
 
 const help: Str = embed "help.txt"
-const prompt = "Your move? (such as aa.b, nudge NAME, try aa.b, or help)"
+const move_prompt = "Your move? (such as aa.b, nudge NAME, try aa.b, or help)"
+const ending_prompt = "What now? (recap, undo, retry N, or quit)"
+const race_is_over = "The race is over."
 
-pub type Game { race: Race, level: Level, turns: List<Turn> = [], has_quit: Bool = false }
+pub type Game {
+  race: Race,
+  level: Level,
+  turns: List<Turn> = [],
+  pub readonly has_quit: Bool = false,
+}
   claim @race.house.has_steady_rooms()
 
   // Between lines it's the player's choice, and the rest of Pip's turn is covered by the snores.
@@ -39,12 +46,12 @@ pub fn Game.new(seed: Int, level: Level) -> Game uses nothing {
   Game { race: Race { house: build_house(seed) }, level }
 }
 
-pub fn Game.is_over(self) -> Bool { @has_quit or @race.ending() is not none }
+pub fn Game.has_ending(self) -> Bool { @race.ending() is not none }
 
 pub fn Game.opening(self) -> List<Text> { help_lines() + @situation() }
 
 pub fn Game.respond(edit self, line: Str) -> List<Text> uses nothing {
-  require not @is_over()
+  require not @has_quit
 
   // Only an action or going back changes the race. Hints, recaps, looking, trying and mistyping are
   // free.
@@ -52,21 +59,29 @@ pub fn Game.respond(edit self, line: Str) -> List<Text> uses nothing {
     @race == old @race and @turns == old @turns
   }
 
-  command = parse_command(line, @race.house) catch mistake { return [mistake.message, prompt] }
+  command = parse_command(line, @race.house) catch mistake {
+    return [if @has_ending() { race_is_over } else { mistake.message }, @prompt()]
+  }
+
   match command {
+    :act(_) | :preview(_) | :hint | :look if @has_ending() => [race_is_over, @prompt()]
     :act(action) => @play_round(action)
-    :preview(action) => preview(@race, action) + [prompt]
-    :hint => [@hint_line(), prompt]
-    :recap => recap(@turns, @race, @level) + [prompt]
+    :preview(action) => preview(@race, action) + [@prompt()]
+    :hint => [@hint_line(), @prompt()]
+    :recap => recap(@turns, @race, @level) + [@prompt()]
     :undo => @go_back(@turns.size)
     :retry(number) => @go_back(number)
     :look => @situation()
-    :help => help_lines() + ["", prompt]
+    :help => help_lines() + ["", @prompt()]
     :quit => {
       @has_quit = true
       ["You tiptoe back to bed. Good night."]
     }
   }
+}
+
+fn Game.prompt(self) -> Text {
+  if @has_ending() { ending_prompt } else { move_prompt }
 }
 
 fn help_lines() -> List<Text> { help.lines().map(line => "{line}") }
@@ -85,11 +100,11 @@ fn Game.go_back(edit self, turn: Int?) -> List<Text> {
     return ["Back to just before turn {number}."] + @situation()
   }
 
-  ["There's no such turn to go back to.", prompt]
+  ["There's no such turn to go back to.", @prompt()]
 }
 
 fn Game.play_round(edit self, action: Action) -> List<Text> {
-  require not @is_over()
+  require not @has_ending()
 
   // Pip never loses ground unless the player nudges.
   claim if action is :creep(_) { @race.rival.place.distance >= old @race.rival.place.distance }
@@ -117,9 +132,9 @@ fn play(edit race: Race, action: Action) -> List<Text> {
 }
 
 fn Game.situation(self) -> List<Text> {
-  if @race.ending() is some(ending) { return ["", story.tell_ending(ending)] }
+  if @race.ending() is some(ending) { return ["", story.tell_ending(ending), @prompt()] }
 
   gap: List<Text> = [""]
-  status: List<Text> = [story.tell_standings(@race), story.tell_midstride(@race), prompt]
+  status: List<Text> = [story.tell_standings(@race), story.tell_midstride(@race), @prompt()]
   gap + sleeper_chart(@race) + gap + chart(@race) + gap + status
 }

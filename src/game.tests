@@ -16,13 +16,14 @@ test "looking, trying and mistyping cost no time" {
       "run",
     )
   )
-  expect reply.last() == prompt and game == Game.new(7, :bold)
+  expect reply.last() == move_prompt and game == Game.new(7, :bold)
 }
 
 test "a player who never moves loses" {
   var game = Game.new(7, :bold), reply = List<Text>()
-  while not game.is_over() { reply = game.respond(".") }
-  expect reply.last() == "From the attic comes a small, smug crunch. Pip wins!"
+  while not game.has_ending() { reply = game.respond(".") }
+  expect reply.last_items(2)
+    == ["From the attic comes a small, smug crunch. Pip wins!", ending_prompt]
 }
 
 // What the computer would type in the player's place. Good moves take a game to the far rooms.
@@ -55,7 +56,7 @@ fn play_with_referee(seed: Int, level: Level, whims: [Action]) -> Text {
     reply = referee.gist(game.respond(line))
     expect reply == referee.follow(line, reply)
     replies += reply
-    if game.is_over() { break }
+    if game.has_ending() { break }
 
     expect referee.gist(game.respond("look")) == referee.situation()
   }
@@ -94,12 +95,14 @@ fn last_reply(seed: Int, level: Level, lines: Str) -> List<Text> {
 test "Pip goes home when nothing can stop that, though a nudge would gain more steps" {
   lines = "a..a,a.aa,aa.a,aa..,nudge cook,.,aaaa,abbb,nudge rover,bbb,..bb,aaa,...a,aaaa,.a.a,aa.a,"
     + "abbb,.,bbbb,...a,aaaa,aa"
-  expect last_reply(146, :bold, lines).last() == story.tell_ending(:won_by(:rival))
+  expect last_reply(146, :bold, lines).last_items(2)
+    == [story.tell_ending(:won_by(:rival)), ending_prompt]
 }
 
 test "of two ways home, Pip takes the one that no nudge can expose" {
   lines = "aa,.aaa,aab,bbbb,bbaa,bb,a.aa,aaa,a..a,aa.a,ab,.bbb,b,bbaa,a,nudge nana"
-  expect last_reply(517, :bold, lines).last() == story.tell_ending(:won_by(:rival))
+  expect last_reply(517, :bold, lines).last_items(2)
+    == [story.tell_ending(:won_by(:rival)), ending_prompt]
 }
 
 test "Pip nudges a player who would otherwise be sure to win on the next turn" {
@@ -109,13 +112,13 @@ test "Pip nudges a player who would otherwise be sure to win on the next turn" {
 
 test "sly Pip risks a nudge when the careful route is sure to lose" {
   lines = "bbbb,aaaa,bbbb,.bbb,aaaa,a,aaaa,aa,nudge rover,aaaa,a.aa,aaa,.bbb,bb,bb"
-  expect last_reply(9, :sly, lines).last() == story.tell_ending(:tie)
+  expect last_reply(9, :sly, lines).last_items(2) == [story.tell_ending(:tie), ending_prompt]
 }
 
 test "a hint gives an action and both best finishes, and allows for Pip's level" {
-  expect last_reply(7, :bold, "hint") == ["Hint: bbbb (best finish: you 47, Pip 54)", prompt]
-  expect last_reply(4, :drowsy, "hint") == ["Hint: aa.a (best finish: you 50, Pip 50)", prompt]
-  expect last_reply(4, :sly, " Hint ") == ["Hint: aa.. (best finish: you 50, Pip 50)", prompt]
+  expect last_reply(7, :bold, "hint") == ["Hint: bbbb (best finish: you 47, Pip 54)", move_prompt]
+  expect last_reply(4, :drowsy, "hint") == ["Hint: aa.a (best finish: you 50, Pip 50)", move_prompt]
+  expect last_reply(4, :sly, " Hint ") == ["Hint: aa.. (best finish: you 50, Pip 50)", move_prompt]
 }
 
 test "a recap has a row for the start and for each turn, with hints that weren't asked for" {
@@ -126,7 +129,7 @@ test "a recap has a row for the start and for each turn, with hints that weren't
     2     aaaa           .aa.           you 55, Pip 54  You were heard.
     3     nudge uncle    .aaa           you 63, Pip 52
     Your lead fell most on turn 3, by 10.
-    {prompt}
+    {move_prompt}
     """
 }
 
@@ -148,7 +151,8 @@ test "only a turn that has been played, and not forgotten, can be gone back to" 
   var game = Game.new(7, :bold)
   _ = game.type_lines(lines)
   before = copy game
-  expect game.respond(line) == ["There's no such turn to go back to.", prompt] and game == before
+  expect game.respond(line) == ["There's no such turn to go back to.", move_prompt]
+    and game == before
 }
 
 type Step = act(Action) | undo | retry(TurnNumber) | hint | recap
@@ -162,8 +166,6 @@ test "a game is the same as one in which only the remaining turns were typed" (
 ) {
   var game = Game.new(seed, level), remaining = List<Text>()
   for step in steps {
-    if game.is_over() { break }
-
     line = match step {
       :act(action) => typed(action, game.race)
       :undo => "undo"
@@ -172,9 +174,10 @@ test "a game is the same as one in which only the remaining turns were typed" (
       :recap => "recap"
     }
 
+    was_racing = not game.has_ending()
     _ = game.respond(line)
     match step {
-      :act(_) => remaining.push(line)
+      :act(_) => if was_racing { remaining.push(line) }
       :undo => _ = remaining.pop()
       :retry(number) => if number >= 1 { remaining.truncate(number - 1) }
       :hint | :recap => {}
@@ -184,4 +187,36 @@ test "a game is the same as one in which only the remaining turns were typed" (
   var direct = Game.new(seed, level)
   for line in remaining { _ = direct.respond(line) }
   expect game == direct
+}
+
+// Pip wins house 7 against a player who never moves.
+fn lost_game() -> Game {
+  var game = Game.new(7, :bold)
+  while not game.has_ending() { _ = game.respond(".") }
+  game
+}
+
+test "after the ending, any line but the five is told that the race is over" {
+  var game = lost_game()
+  line = each("", "look", "hint", "aa", "nudge dad", "try a", "try", "aaaaa", "nudge pip", "undo 1")
+  expect game.respond(line) == ["The race is over.", "What now? (recap, undo, retry N, or quit)"]
+  expect game == lost_game()
+}
+
+test "after the ending, recap, help and a retry of no turn leave it as it is" {
+  var game = lost_game()
+  expect game.respond("recap").last() == ending_prompt
+  expect game.respond(each("help", "?")) == help_lines() + ["", ending_prompt]
+  expect game.respond(each("retry", "retry 99"))
+    == ["There's no such turn to go back to.", ending_prompt]
+  expect game == lost_game()
+  expect game.respond(each("quit", "q")) == ["You tiptoe back to bed. Good night."]
+    and game.has_quit
+}
+
+test "going back from the ending resumes the race" {
+  var game = lost_game()
+  expect game.respond("undo").last() == move_prompt
+  expect game.respond(".").last() == ending_prompt and game == lost_game()
+  expect game.respond("retry 1").last() == move_prompt and game == Game.new(7, :bold)
 }

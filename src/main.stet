@@ -28,7 +28,7 @@ fn play(options: Options) {
   var game = Game.new(seed, options.rival), input = io.stdin()
   print_lines(["CREEPING UNDER THE SNORES, against {options.rival.name} Pip in house {seed}", ""])
   print_lines(game.opening())
-  while not game.is_over() {
+  while not game.has_quit {
     line = input.read_line() else return
     print_lines(game.respond(line.utf8_lossy()))
   }

@@ -47,9 +47,7 @@ test "--rival changes who is played, and bold is the default" with scenarios {
 // The referee judges a Game, so this carries its verdict over to the program.
 fn expect_same_as_game(seed: Int, level: Level) {
   var game = Game.new(seed, level), lines = game.opening()
-  for line in ambush.lines() {
-    if not game.is_over() { lines += game.respond(line) }
-  }
+  for line in ambush.lines() { lines += game.respond(line) }
 
   with_tool(() => {
     run = run_command("{seed} --rival {level.name}", input: ambush)

@@ -6,6 +6,7 @@ import ./printed_house { PrintedHouse, beat_heading }
 import ./walker { Footfall, Walker, landings_met }
 
 const prompt = "Your move? (such as aa.b, nudge NAME, try aa.b, or help)"
+const ending_prompt = "What now? (recap, undo, retry N, or quit)"
 const key_pairs = ["..", ".a", ".b", "a.", "aa", "ab", "b.", "ba", "bb"]
 
 pub data Referee {
@@ -158,9 +159,9 @@ fn Referee.warning(self, typed: Str) -> List<Text> {
 // All that's printed between the last beat and the player's next line.
 pub fn Referee.situation(self) -> List<Text> {
   match (@you.is_home(), @pip.is_home()) {
-    (true, true) => ["You tumble into the attic together. It's a tie!"]
-    (true, false) => ["You dive under the blankets with your biscuit. You win!"]
-    (false, true) => ["From the attic comes a small, smug crunch. Pip wins!"]
+    (true, true) => ["You tumble into the attic together. It's a tie!", ending_prompt]
+    (true, false) => ["You dive under the blankets with your biscuit. You win!", ending_prompt]
+    (false, true) => ["From the attic comes a small, smug crunch. Pip wins!", ending_prompt]
     (false, false) => {
       standings = "Steps to go: you {@you.standing()}, Pip {@pip.standing()}."
       @house.sleeper_chart(@beat) + @chart() + [standings, @midstride(), prompt]

@@ -30,11 +30,12 @@ expect_text out 'you 4 to the attic, Pip 11 to the attic'
 expect_exit 0 "$PROGRAM" 7 --rival sly < moves
 expect_text out 'you 4 to the attic, Pip 7 to the attic'
 
-# The game ends by itself, with input to spare, at both ends of the range of seeds.
+# The race ends by itself, and the program with its input, at both ends of the range of seeds.
 yes . | head -n 100 > waits
 for seed in 7 9223372036854775807 -9223372036854775808; do
   expect_exit 0 "$PROGRAM" "$seed" < waits
   expect_text out 'Pip wins!'
+  expect_text out 'The race is over.'
 done
 
 # Neither a 10 MB line nor one that isn't UTF-8 ends the game.
