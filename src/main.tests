@@ -80,3 +80,17 @@ test "a reader that goes away ends the tool with 141" with scenarios {
     expect process.wait_for_exit(1m) == 141
   })
 }
+
+test "the program stays after the ending, until quit or the end of the input" with scenarios {
+  with_tool(() => {
+    won = ambush + "bb.b\nb\n"
+    prompt = "What now? (recap, undo, retry N, or quit)\n"
+    run = run_command("7", input: won)
+    expect run.exit_code == 0 and run.stdout.ends_with("You win!\n{prompt}")
+
+    longer = run_command("7", input: won + "look\nquit\nrecap\n")
+    expect longer.exit_code == 0
+    expect longer.stdout
+      == "{run.stdout}The race is over.\n{prompt}You tiptoe back to bed. Good night.\n"
+  })
+}

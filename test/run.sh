@@ -38,6 +38,19 @@ for seed in 7 9223372036854775807 -9223372036854775808; do
   expect_text out 'The race is over.'
 done
 
+# In house 352 these nudges send Pip back forever. All of that long race can be gone over and undone.
+{
+  printf '%s\n' aaab b.b .bba a..a aaaa .aaa a..a
+  yes 'nudge uncle
+.' | head -n 2000
+  printf '%s\n' recap 'retry 2007' undo 'retry 1' hint
+} > long
+expect_exit 0 "$PROGRAM" 352 < long
+expect_text out '2007  ....  '
+expect_text out 'Back to just before turn 2006.'
+printf 'hint\n' | "$PROGRAM" 352 | tail -n 2 > fresh
+tail -n 2 out | cmp - fresh
+
 # Neither a 10 MB line nor one that isn't UTF-8 ends the game.
 { head -c 10000000 /dev/zero | tr '\0' a; printf '\n\377\nquit\n'; } > odd
 expect_exit 0 "$PROGRAM" 7 < odd

@@ -1,0 +1,215 @@
+// Whole sessions of hints, recaps and going back. They leave out the lines that the referee checks
+// for every turn: the charts, the beats and the standings.
+import ./computer { Level }
+import ./game { Game }
+
+const routine = ["[", "Beat ", "Steps to go", "Pip is ", "Your move?"]
+
+// The lines to type are given with commas between them.
+fn session(seed: Int, level: Level, typed: Str) -> Text {
+  var game = Game.new(seed, level), lines = List<Text>()
+  for line in typed.split(',') { lines += game.respond(line) }
+  lines.retain(line => {
+    not (line.is_empty() or line.contains("|") or routine.any(start => line.starts_with(start)))
+  })
+
+  lines.join("\n")
+}
+
+test "hints and recaps in the first turns" {
+  typed = "hint,recap,undo,.aaa,hint,aaaa,nudge uncle,recap,quit"
+  expect session(7, :bold, typed) == """
+    Hint: bbbb (best finish: you 47, Pip 54)
+    Turn  Played         Hint           Best finish
+    0                                   you 47, Pip 54
+    There's no such turn to go back to.
+    Hint: .aa. (best finish: you 54, Pip 54)
+      Dad gropes for the lamp. You scurry back to the attic.
+      You nudge Uncle, whose snores now come a beat later.
+    Turn  Played         Hint           Best finish
+    0                                   you 47, Pip 54
+    1     .aaa           bbbb           you 54, Pip 54
+    2     aaaa           .aa.           you 55, Pip 54  You were heard.
+    3     nudge uncle    .aaa           you 63, Pip 52
+    Your lead fell most on turn 3, by 10.
+    You tiptoe back to bed. Good night.
+    """
+}
+
+test "undo and retry, with turns that don't exist" {
+  typed = ".aaa,NUDGE Dad,undo,b b,retry,retry 0,retry 3,retry two,recap,retry 1,recap"
+  expect session(7, :bold, typed) == """
+      You nudge Dad, whose snores now come a beat later.
+    Back to just before turn 2.
+      "Burglars!" mumbles Uncle. You scurry back to the attic.
+    There's no such turn to go back to.
+    There's no such turn to go back to.
+    There's no such turn to go back to.
+    There's no such turn to go back to.
+    Turn  Played         Hint           Best finish
+    0                                   you 47, Pip 54
+    1     .aaa           bbbb           you 54, Pip 54
+    2     bb..           .aa.           you 55, Pip 54  You were heard.
+    Your lead fell most on turn 1, by 7.
+    Back to just before turn 1.
+    Turn  Played         Hint           Best finish
+    0                                   you 47, Pip 54
+    """
+}
+
+test "taking the hint the second time avoids Pip's nudge" {
+  typed = "aa..,aaaa,aaaa,bbbb,aabb,.bbb,recap,undo,hint,.bb.,recap"
+  expect session(3, :bold, typed) == """
+      Pip nudges Nana, whose snores now come a beat later.
+      "Mice again!" growls Cook. You scurry back to the lower landing.
+    Turn  Played         Hint           Best finish
+    0                                   you 53, Pip 56
+    1     aa..           aa..           you 53, Pip 56
+    2     aaaa           aaaa           you 53, Pip 56
+    3     aaaa           aaaa           you 53, Pip 56
+    4     bbbb           .aaa           you 53, Pip 56
+    5     aabb           nudge nana     you 53, Pip 56
+    6     .bbb           .bb.           you 62, Pip 62  Pip nudged Nana. You were heard.
+    Your lead fell most on turn 6, by 3.
+    Back to just before turn 6.
+    Hint: .bb. (best finish: you 53, Pip 56)
+    Turn  Played         Hint           Best finish
+    0                                   you 53, Pip 56
+    1     aa..           aa..           you 53, Pip 56
+    2     aaaa           aaaa           you 53, Pip 56
+    3     aaaa           aaaa           you 53, Pip 56
+    4     bbbb           .aaa           you 53, Pip 56
+    5     aabb           nudge nana     you 53, Pip 56
+    6     .bb.           .bb.           you 53, Pip 56
+    """
+}
+
+test "a win by the hints can be gone over and taken back" {
+  typed = "aa.a,aaaa,aaaa,aaab,nudge cook,bb..,.bbb,nudge grandpa,nudge rover,.bbb,.aaa,"
+    + "aaab,bbbb,bba.,aaaa,aa..,recap,undo,hint"
+  expect session(37, :bold, typed) == """
+      You nudge Cook, whose snores now come a beat later.
+      "Mice again!" growls Cook. Pip scurries back to the upper landing.
+      You nudge Grandpa, whose snores now come a beat later.
+      You nudge Rover, whose snores now come a beat later.
+      Dad gropes for the lamp. Pip scurries back to the lower landing.
+      You grab a biscuit! Now climb the chart, whose boards turn to face you.
+      Pip grabs a biscuit and turns for home.
+    You dive under the blankets with your biscuit. You win!
+    What now? (recap, undo, retry N, or quit)
+    Turn  Played         Hint           Best finish
+    0                                   you 49, Pip 52
+    1     aa.a           aa.a           you 49, Pip 52
+    2     aaaa           aaaa           you 49, Pip 52
+    3     aaaa           aaaa           you 49, Pip 52
+    4     aaab           aaab           you 49, Pip 52
+    5     nudge cook     nudge cook     you 51, Pip 59  Pip was heard.
+    6     bb..           bb..           you 51, Pip 59
+    7     .bbb           .bbb           you 51, Pip 59
+    8     nudge grandpa  nudge grandpa  you 54, Pip 60
+    9     nudge rover    nudge rover    you 60, Pip 71  Pip was heard.
+    10    .bbb           .bbb           you 60, Pip 71
+    11    .aaa           .aaa           you 60, Pip 71
+    12    aaab           aaab           you 60, Pip 71
+    13    bbbb           bbbb           you 60, Pip 71
+    14    bba.           bba.           you 61, Pip 71
+    15    aaaa           aaaa           you 61, Pip 71
+    16    aa..           aa..           you 61, Pip 71
+    Your lead fell most on turn 8, by 2.
+    What now? (recap, undo, retry N, or quit)
+    Back to just before turn 16.
+    Hint: aa.. (best finish: you 61, Pip 71)
+    """
+}
+
+test "after a loss, only the study commands and help work" {
+  typed = "aa.a,aa.a,.aaa,.aaa,aabb,.bbb,...b,bbbb,aaab,bbbb,b..b,aaaa,bbbb,..aa,hint,aa,,"
+    + "recap,help,retry 14,hint,quit"
+  expect session(42, :bold, typed) == """
+      Pip grabs a biscuit and turns for home.
+      You grab a biscuit! Now climb the chart, whose boards turn to face you.
+    From the attic comes a small, smug crunch. Pip wins!
+    What now? (recap, undo, retry N, or quit)
+    The race is over.
+    What now? (recap, undo, retry N, or quit)
+    The race is over.
+    What now? (recap, undo, retry N, or quit)
+    The race is over.
+    What now? (recap, undo, retry N, or quit)
+    Turn  Played         Hint           Best finish
+    0                                   you 55, Pip 55
+    1     aa.a           aa.a           you 55, Pip 55
+    2     aa.a           aa.a           you 55, Pip 55
+    3     .aaa           .aaa           you 55, Pip 55
+    4     .aaa           .aaa           you 55, Pip 55
+    5     aabb           aabb           you 55, Pip 55
+    6     .bbb           .bbb           you 55, Pip 55
+    7     ...b           ...b           you 55, Pip 55
+    8     bbbb           bbbb           you 55, Pip 55
+    9     aaab           aaab           you 55, Pip 55
+    10    bbbb           bbbb           you 55, Pip 55
+    11    b..b           b..b           you 56, Pip 55
+    12    aaaa           aaaa           you 56, Pip 55
+    13    bbbb           bbbb           you 56, Pip 55
+    14    ..aa           ..aa           you 57, Pip 55
+    Your lead fell most on turn 11, by 1.
+    What now? (recap, undo, retry N, or quit)
+    Race Pip from the attic to the pantry and back. A step is heard if its board's
+    creak is louder than the snoring in that room on that beat, and then you go back
+    to your last landing. Landings never creak.
+    Each row of the chart is a room, with its boards on the left and its snoring on
+    the coming beats on the right. Y is you and P is Pip. You walk left to right.
+    A snore fills its own room, and half of it reaches the rooms beside, above and
+    below.
+    A turn is four beats. Pip chooses halfway through your turn, and you halfway
+    through Pip's, so a nudge can expose the last two steps of either.
+      aa.b          up to four moves, one to a beat. A letter steps into or along
+                    that room, or straight across from the other one. A dot waits.
+      nudge NAME    spend your turn to delay that sleeper's snores by a beat
+      try ...       see what some moves or a nudge would do, without committing
+      hint          get a safe turn, and each child's best finish: the first beat
+                    on which they could be home, if nobody nudged again
+      recap         go over the turns so far, and see where you lost your lead
+      undo          take back your last turn
+      retry N       go back to just before turn N
+      look, help, quit
+    What now? (recap, undo, retry N, or quit)
+    Back to just before turn 14.
+    Hint: ..aa (best finish: you 57, Pip 55)
+    You tiptoe back to bed. Good night.
+    """
+}
+
+test "a tie stays for a recap" {
+  typed = ".aa.,.a.a,aaab,.b.b,bb.b,baaa,nudge cook,aaaa,.aab,.bbb,b..b,bbbb,.bbb,aa.a,"
+    + "aaaa,recap,retry 16,quit"
+  expect session(35, :bold, typed) == """
+      You nudge Cook, whose snores now come a beat later.
+      Pip grabs a biscuit and turns for home.
+      You grab a biscuit! Now climb the chart, whose boards turn to face you.
+    You tumble into the attic together. It's a tie!
+    What now? (recap, undo, retry N, or quit)
+    Turn  Played         Hint           Best finish
+    0                                   you 59, Pip 59
+    1     .aa.           .aa.           you 59, Pip 59
+    2     .a.a           .a.a           you 59, Pip 59
+    3     aaab           aaab           you 59, Pip 59
+    4     .b.b           .b.b           you 59, Pip 59
+    5     bb.b           bb.b           you 61, Pip 59
+    6     baaa           baaa           you 61, Pip 59
+    7     nudge cook     nudge cook     you 59, Pip 59
+    8     aaaa           aaaa           you 59, Pip 59
+    9     .aab           .aab           you 59, Pip 59
+    10    .bbb           .bbb           you 59, Pip 59
+    11    b..b           b..b           you 59, Pip 59
+    12    bbbb           bbbb           you 59, Pip 59
+    13    .bbb           .bbb           you 59, Pip 59
+    14    aa.a           aa.a           you 59, Pip 59
+    15    aaaa           aaaa           you 59, Pip 59
+    Your lead fell most on turn 5, by 2.
+    What now? (recap, undo, retry N, or quit)
+    There's no such turn to go back to.
+    What now? (recap, undo, retry N, or quit)
+    You tiptoe back to bed. Good night.
+    """
+}
