@@ -1,3 +1,5 @@
+import ./coach { Coach }
+import ./course { Move }
 import ./referee { Referee }
 
 test "looking, trying and mistyping cost no time" {
@@ -31,9 +33,13 @@ fn good_line(race: Race) -> Text { typed(computer.choose(race, :bold), race) }
 
 fn typed(action: Action, race: Race) -> Text {
   match action {
-    :creep(route) => route.map(move => if move is :step(side) { side.name } else { "." }).join("")
+    :creep(route) => keys_of(route)
     :nudge(room) => "nudge {race.house.rooms[room].sleeper.name}"
   }
+}
+
+fn keys_of(moves: [Move]) -> Text {
+  moves.map(move => if move is :step(side) { side.name } else { "." }).join("")
 }
 
 // Plays up to 30 turns, and returns the replies. Every third is one of the whims, while they last.
@@ -78,6 +84,54 @@ test "the referee sees each child exposed, each ending, and the hundredth beat" 
   replies = play_with_referee(seed, :bold, [])
   expect replies.contains(sight)
   expect replies.contains("You scurry") and replies.contains("Pip scurries")
+}
+
+// Plays the hints, apart from every third turn while the whims last, and returns the last recap.
+fn play_with_coach(seed: Int, level: Level, whims: [Action]) -> Text {
+  var game = Game.new(seed, level), referee = Referee(game.opening())
+  var coach = Coach(referee, pip_nudges: level != :drowsy)
+  for turn in 0..30 {
+    (hinted, hint_line) = coach.hint(referee)
+    expect game.respond("hint") == [hint_line, move_prompt]
+
+    line = if turn % 3 == 2 and whims.get(turn / 3) is some(whim) {
+      typed(whim, game.race)
+    } else {
+      hinted
+    }
+
+    reply = referee.gist(game.respond(line))
+    expect reply == referee.follow(line, reply)
+    expect line != hinted or not reply.any(told => told.contains("You scurry"))
+
+    // An ending doesn't print the moves that Pip had left, so the referee has to be given them.
+    if game.has_ending() {
+      referee.pip.keys = keys_of(game.race.rival.plan).into_bytes()
+    }
+
+    coach.note_turn(line, hinted, referee, reply)
+    if game.has_ending() { break }
+  }
+
+  recapped = referee.gist(game.respond("recap"))
+  expect recapped[..recapped.size - 1] == coach.recap()
+  recapped.join("\n")
+}
+
+test "the hints and the recap are what the printed charts lead to" (
+  seed: Int,
+  level: Level,
+  whims: List<Action>,
+) {
+  _ = play_with_coach(seed, level, whims)
+}
+
+test "the coach sees every kind of incident" {
+  whims = [Action.creep([:step(:b), :step(:b), :step(:b), :step(:b)]); 10]
+  recapped = List.filled_by(6, seed => play_with_coach(seed, :bold, whims)).join("\n")
+  expect ["Pip was heard.", "Pip nudged", "You were heard.", "fell most"].all(
+    sight => recapped.contains(sight)
+  )
 }
 
 // The reply to the last of these lines, which are given with commas between them.

@@ -7,7 +7,7 @@ import ./walker { Footfall, Walker, landings_met }
 
 const prompt = "Your move? (such as aa.b, nudge NAME, try aa.b, or help)"
 const ending_prompt = "What now? (recap, undo, retry N, or quit)"
-const key_pairs = ["..", ".a", ".b", "a.", "aa", "ab", "b.", "ba", "bb"]
+pub const key_pairs = ["..", ".a", ".b", "a.", "aa", "ab", "b.", "ba", "bb"]
 
 pub data Referee {
   house: PrintedHouse,
@@ -16,7 +16,7 @@ pub data Referee {
   pip: Walker = Walker {},
 }
 
-type Child = you | pip
+pub type Child = you | pip
 
 pub fn Referee.new(opening: [Text]) -> Referee { Referee { house: PrintedHouse(opening) } }
 
@@ -82,7 +82,7 @@ fn Referee.play(edit self, child: Child, typed: Str) -> List<Text> {
   lines
 }
 
-fn Referee.commit(edit self, child: Child, typed: Str) -> List<Text> {
+pub fn Referee.commit(edit self, child: Child, typed: Str) -> List<Text> {
   name = typed.strip_prefix("nudge ") else {
     edit walker = if child is :you { @you } else { @pip }
     walker.keys = copy typed.bytes
@@ -146,7 +146,7 @@ fn Referee.play_out(edit self, child: Child) -> List<Text> {
   lines
 }
 
-fn Referee.warning(self, typed: Str) -> List<Text> {
+pub fn Referee.warning(self, typed: Str) -> List<Text> {
   var midway = copy self
   _ = midway.play(:you, typed)
   if midway.pip.is_home() { return ["Pip would be home on beat {midway.beat - 1}."] }
