@@ -24,14 +24,31 @@ pub type Game {
   pub readonly has_quit: Bool = false,
 }
   claim @race.house.has_steady_rooms()
+  claim if @race.ending() is none { awaits_player(@race) }
 
-  // Between lines it's the player's choice, and the rest of Pip's turn is covered by the snores.
-  claim if @race.ending() is none {
-    @race.beat % beats_per_turn == 0
-      and @race.player.plan.is_empty()
-      and @race.rival.plan.size <= beats_between_choices
-      and @race.is_safe(:rival)
+  // Play can resume from before any turn.
+  claim every turn in @turns {
+    turn.before.house.has_steady_rooms()
+      and turn.before.ending() is none
+      and awaits_player(turn.before)
   }
+
+// Between lines it's the player's choice, and the rest of Pip's turn is covered by the snores.
+spec fn awaits_player(race: Race) -> Bool {
+  race.beat % beats_per_turn == 0
+    and race.player.plan.is_empty()
+    and race.rival.plan.size <= beats_between_choices
+    and race.is_safe(:rival)
+}
+
+// Whether this is all of the game as it stood just before that turn of the later one.
+spec fn Game.is_just_before(self, turn: Int, later: Game) -> Bool {
+  1 <= turn <= later.turns.size
+    and @race == later.turns[turn - 1].before
+    and @turns == later.turns[..turn - 1]
+    and @level == later.level
+    and @has_quit == later.has_quit
+}
 
 // Whatever has been typed so far, both children have a quiet way to the pantry and back.
 pub proof fn there_is_always_a_way_home(game: Game, who: Who) {
@@ -40,6 +57,14 @@ pub proof fn there_is_always_a_way_home(game: Game, who: Who) {
   claim has_way_home(game.race.house, game.race.child(who).place, game.race.beat)
 
   steady_rooms_lead_home(game.race.house, game.race.child(who).place, game.race.beat)
+}
+
+// However many turns are played after it, going back to a turn gives the game as it stood then.
+pub proof fn later_turns_are_forgotten(early: Game, turn: Int, game: Game, next: Game, back: Game) {
+  require early.is_just_before(turn, game), game.is_just_before(next.turns.size, next)
+
+  claim early.is_just_before(turn, next)
+  claim if back.is_just_before(turn, next) { back == early }
 }
 
 pub fn Game.new(seed: Int, level: Level) -> Game uses nothing {
@@ -55,8 +80,30 @@ pub fn Game.respond(edit self, line: Str) -> List<Text> uses nothing {
 
   // Only an action or going back changes the race. Hints, recaps, looking, trying and mistyping are
   // free.
-  claim if not (parse_command(line, old @race.house) returns :act(_) | :undo | :retry(_)) {
-    @race == old @race and @turns == old @turns
+  spec before = old self
+  claim if not (parse_command(line, before.race.house) returns :act(_) | :undo | :retry(_)) {
+    @race == before.race and @turns == before.turns and @level == before.level
+  }
+
+  // A turn keeps the game as it stood, and going back brings just that game back.
+  claim if parse_command(line, before.race.house) returns :act(_) {
+    if before.has_ending() { self == before } else { before.is_just_before(@turns.size, self) }
+  }
+
+  claim if parse_command(line, before.race.house) returns :undo {
+    if before.turns.is_empty() {
+      self == before
+    } else {
+      @is_just_before(before.turns.size, before)
+    }
+  }
+
+  claim if parse_command(line, before.race.house) returns :retry(turn) {
+    if turn is some(number) and 1 <= number <= before.turns.size {
+      @is_just_before(number, before)
+    } else {
+      self == before
+    }
   }
 
   command = parse_command(line, @race.house) catch mistake {
