@@ -6,7 +6,7 @@ import ./computer { Level }
 import ./finish { best_finishes }
 import ./hint { hint }
 import ./preview { preview }
-import ./race { Action, Race, Who, beats_between_choices, beats_per_turn }
+import ./race { Action, Race, Who, beats_between_choices, beats_per_turn, was_heard }
 import ./recap { Turn, recap }
 import ./rhythm { Beat }
 import ./story
@@ -57,6 +57,24 @@ pub proof fn there_is_always_a_way_home(game: Game, who: Who) {
   claim has_way_home(game.race.house, game.race.child(who).place, game.race.beat)
 
   steady_rooms_lead_home(game.race.house, game.race.child(who).place, game.race.beat)
+}
+
+// A player who takes the hint isn't heard in either half of the turn, whatever Pip's level lets it
+// do.
+pub proof fn the_hint_is_never_heard(game: Game, answer: Action) {
+  require not game.has_ending(), game.level.nudges or answer is :creep(_)
+
+  claim if hint(game.race, game.level) returns action
+      and game.race.events_of(action) returns events {
+    not was_heard(events, :player)
+  }
+
+  claim if hint(game.race, game.level) returns action
+      and game.race.after(action) returns halfway
+      and halfway.ending() is none
+      and halfway.events_of(answer) returns events {
+    not was_heard(events, :player)
+  }
 }
 
 // However many turns are played after it, going back to a turn gives the game as it stood then.

@@ -2,11 +2,14 @@
 import ./command { spell }
 import ./computer { Level }
 import ./finish { best_finish, best_finishes }
-import ./house { room_count }
+import ./house { RoomId, room_count }
 import ./race { Action, Race, Route }
 import ./routes { QuietRoute, exposing_nudges, quiet_routes }
+import ./rules { is_covered }
 
 pub fn hint(race: Race, level: Level) -> Action {
+  claim if result is :creep(route) { is_safe(race, route, level) }
+
   best = best_safe_route(race, level)
   var choice = Action.creep(best.route), lead = lead_after(race, choice)
   if best.end.is_home() and lead > 0 { return choice }
@@ -24,6 +27,8 @@ pub fn hint(race: Race, level: Level) -> Action {
 }
 
 fn best_safe_route(race: Race, level: Level) -> QuietRoute {
+  claim is_safe(race, result.route, level)
+
   routes = quiet_routes(race.house, race.player.place, race.beat)
     .filter(found => not can_be_exposed(race, found.route, level))
   routes.min_by(found => {
@@ -40,3 +45,12 @@ fn can_be_exposed(race: Race, route: Route, level: Level) -> Bool {
 }
 
 fn lead_after(race: Race, action: Action) -> Int { best_finishes(race.after(action)).lead() }
+
+// Whether the route is quiet, and no nudge that Pip could make halfway through would expose it.
+spec fn is_safe(race: Race, route: Route, level: Level) -> Bool {
+  halfway = race.after(:creep(route))
+  is_covered(race.house, race.player.place, route, race.beat)
+    and if level.nudges and halfway.ending() is none {
+      every room: RoomId { not halfway.is_exposed_in(halfway.house.nudged(room)) }
+    }
+}

@@ -68,12 +68,11 @@ pub fn Race.play(edit self, action: Action) -> List<Event> {
   }
 
   // A route that the forecast covers isn't heard, either now or during the other child's turn,
-  // unless that turn is a nudge.
+  // unless that turn is a nudge that uncovers it.
   spec before = old self
   claim every who: Who {
     moves = before.moves_after(action, who)
-    if action is :creep(_)
-        and is_covered(before.house, before.child(who).place, moves, before.beat) {
+    if is_covered(@house, before.child(who).place, moves, before.beat) {
       not was_heard(result, who) and @is_safe(who)
     }
   }
@@ -126,6 +125,12 @@ pub fn Race.after(self, action: Action) -> Race {
   var next = self
   _ = next.play(action)
   next
+}
+
+// What would happen on the way there.
+pub fn Race.events_of(self, action: Action) -> List<Event> {
+  var next = copy self
+  next.play(action)
 }
 
 fn Race.play_beat(edit self) -> List<Event> {

@@ -35,18 +35,18 @@ fn row(number: Str, played: Str, hinted: Str, outcome: Str) -> Text {
 
 // Plays the turn again, to find what was told of it.
 fn Turn.incidents(self) -> List<Text> {
-  var race = copy @before
-  first_half = play(edit race, @action)
-  if @answer is some(answer) { first_half + play(edit race, answer) } else { first_half }
+  first_half = incidents_of(@before, @action)
+  answer = @answer else return first_half
+  first_half + incidents_of(@before.after(@action), answer)
 }
 
-fn play(edit race: Race, action: Action) -> List<Text> {
+fn incidents_of(race: Race, action: Action) -> List<Text> {
   var incidents = List<Text>()
   if action is :nudge(room) and race.chooser() is :rival {
     incidents.push("Pip nudged {race.house.rooms[room].sleeper.title}.")
   }
 
-  for event in race.play(action) {
+  for event in race.events_of(action) {
     if event.outcome is :heard(_) { incidents.push(tell_heard(event.who)) }
   }
 
