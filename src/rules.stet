@@ -49,3 +49,15 @@ pub spec fn outcome_of(house: House, from: Place, moves: [Move], beat: Int, ahea
 
   if onto == from { :stayed } else { :quiet(onto) }
 }
+
+// Whether any quiet moves have the child home before the beat `until`.
+pub spec fn can_get_home(house: House, from: Place, beat: Int, until: Int) -> Bool {
+  decreases until - beat
+
+  if from.is_home() { return true }
+  now = Beat.of(beat) else return false
+  beat < until and any move in [Move.wait, Move.step(:a), Move.step(:b)] {
+    not is_heard(house, from, move, now)
+      and can_get_home(house, destination(from, move), beat + 1, until)
+  }
+}
