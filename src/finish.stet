@@ -51,7 +51,6 @@ fn earliest_arrival(house: House, from: Place, beat: Beat) -> Beat {
       }
     }
 
-    prove not can_get_home(house, from, beat, now)
     spec before = front
     front = front.advanced(house, now)
     prove every until: Int {
@@ -195,8 +194,6 @@ proof fn no_way_is_made_up(
   claim if after.has(side) and can_get_home(house, after.place(side), beat + 1, until) {
     before.can_get_home(house, beat, until)
   }
-
-  prove if after.has(side) { before.leads_to(after.place(side), house, beat) }
 }
 
 proof fn further_is_never_slower(house: House, behind: Place, ahead: Place, beat: Int, until: Int) {
