@@ -27,6 +27,9 @@ snoring there on beat 0 is only 1. `.aaa` waits a beat, and is quiet.
 | `aa.b` | Commit to as many as four moves, one to a beat. A letter steps into or along that room, or straight across from the other one. A dot waits. |
 | `nudge dad` | Spend your turn to delay that sleeper's snores by a beat. |
 | `try bbbb`, `try nudge dad` | See what would happen, at no cost. |
+| `hint` | Get a safe turn, and both children's best finishes if you play it. |
+| `recap` | Go over the turns so far, beside their hints, and see where your lead fell most. |
+| `undo`, `retry 3` | Go back to just before your last turn, or turn 3, and forget the later ones. |
 | `look`, `help`, `quit` | See the chart again, read the rules, or stop. |
 
 Pip chooses halfway through your turn, and you halfway through Pip's. So a turn's first two beats
@@ -34,8 +37,13 @@ are certain, and a nudge can expose a step on its last two. Drowsy Pip never nud
 steps a turn at most. Bold Pip goes as far as it can within the forecast, and nudges when that pays.
 Sly Pip also allows for your nudges.
 
+A child's best finish is the first beat on which they could be home, if nobody nudged again, and
+your lead is Pip's minus yours. Hints, recaps and going back cost no turn. When the race ends, the
+program stays for `recap`, `undo`, `retry N`, `help` or `quit`.
+
 ## What's proved
-The claims are about the race as the program holds it. They stop before anything is printed.
+The claims are about the race as the program holds it, which after going back is the race that
+remains. They stop before anything is printed.
 
 - **Being heard.** In a turn of the race, each child's moves are judged one to a beat, by the snores
   as they are after any nudge. A step is heard exactly when its board's creak is louder than the
@@ -58,13 +66,26 @@ The claims are about the race as the program holds it. They stop before anything
   are.
 - **Looking ahead.** Moves are rehearsed by the same rules as the race, and the list of nudges that
   would expose them is exact. That `try` and the midstride line rehearse the right moves is only
-  tested. A line that isn't read as a move or a nudge leaves the race as it was.
+  tested. A line that isn't read as a move, a nudge, `undo` or `retry` leaves the race and its list
+  of turns as they were. That includes `hint` and `recap`.
+- **Hints.** If you play the action that the hint chooses, you aren't heard on that turn, whatever
+  route Pip takes or, unless it's drowsy, whomever it nudges. That it's the best such action is only
+  tested.
+- **Best finishes.** From a given place and beat, the search finds a beat on which quiet moves get
+  home, and none get home sooner. Seeing out the child's turn before that is only tested.
+- **Going back.** `undo` and `retry N` bring back the whole game as it stood just before that turn,
+  however many have been played since, so it goes on as if they hadn't been typed. If there's no
+  such turn, nothing changes. Once the race has ended, no move or nudge changes anything.
 
 ## What's only tested
 - What's printed. In generated games, a referee that knows only the printed lines works out the
   reply to each turn: the forecast, both children's steps and places on the chart, the midstride
   line and the ending. It also checks that `try` foretells what then happens, and stops where the
   race would end. Spacing is only checked on examples.
+- Which action is hinted, the best finishes that are shown, and all of the recap. In generated games,
+  a model works them out from the referee's view. It's only told the moves that Pip had left when
+  the race ended, which aren't printed.
+- The replies after an ending, and that the program stays until `quit` or the end of the input.
 - Reading commands, and that the action that's played is the one that you typed.
 - That the seed and `--rival` reach the game, and the exit codes.
 - That a seed's house stays the same from one version to the next. A thousand houses are pinned.
@@ -74,4 +95,5 @@ The claims are about the race as the program holds it. They stop before anything
   and each level's limits.
 
 Indexes and arithmetic are checked at run time where the compiler can't prove them safe, and so is
-that the computer always finds a route. No proof says that a call never panics.
+that the computer and the hint always find a route, and the search a way home. No proof says that a
+call never panics.
