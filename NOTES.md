@@ -1,9 +1,9 @@
 # Notes
 
 ## Open questions
-- **Is a route safe if the race will be over before Pip could nudge?** Any quiet one is, since no
-  nudge can then come, and `try` warns of none. This matters only when Pip's committed steps take it
-  home. The alternative is to judge the route as if the race went on.
+- **Should a night be refused if only some nudges would leave no way through?** It is, as is one with
+  no way from the start, since rule 7 has to hold on every night. The alternative is to play such a
+  night, and refuse just the nudges that would close the way, both the player's and Pip's.
 
 ## Rules that must always hold
 1. My step is heard exactly when its creak is louder than the combined snoring in that room on that
@@ -18,6 +18,9 @@
 8. If I play the hint, I'm not heard on that turn, whatever Pip does.
 9. After going back, the game goes on exactly as if the forgotten turns had never been typed.
 10. Asking for a hint or a recap never changes the race.
+11. Somebody who's awake adds nothing to any room's snoring, on any beat.
+12. Keeping somebody awake changes no board, and nobody else's rhythm.
+13. Without `--awake`, nobody is awake, and a game is just what it was before that option.
 
 ## Other rules
 - The second child is always the computer.
@@ -32,7 +35,7 @@
 - Crossing to the other room is a step onto the board alongside, and is judged in that room.
 - A turn of fewer than four moves is filled out with waits. Being heard forfeits the rest of a turn.
 - A sleeper who hears a step keeps the same rhythm.
-- A nudge takes the whole turn. Any sleeper can be nudged from anywhere, any number of times.
+- A nudge takes the whole turn. Anyone who's asleep can be nudged from anywhere, any number of times.
 - A nudge slides the whole rhythm, so one that comes just after a snore makes it last a beat longer.
 - There's no draw, and no limit on beats. The same nudges can send Pip back forever.
 - Each child sees the other's committed moves, and twelve beats of snores.
@@ -49,7 +52,7 @@
   to a step a beat, whatever Pip's level. Pip waits out beats 0 and 1. For a child who is home, it's
   the beat of arrival. The player's lead is Pip's best finish minus their own.
 - A route is safe if it's quiet and no nudge halfway through could expose it. Against drowsy Pip,
-  every quiet route is safe.
+  or if the race will be over before Pip could nudge, every quiet route is safe.
 - The hint's route is the safe one with the earliest best finish. Ties go to the one that ends
   furthest along, then to the fewest steps, then to dictionary order, with dot before a before b.
 - That route is the hint if it gets the player home within the turn, and before Pip's best finish.
@@ -63,6 +66,16 @@
   turns are forgotten. Anything after `retry` but the number of a turn played changes nothing.
 - After an ending, only `recap`, `undo`, `retry`, `help` (or `?`) and `quit` (or `q`) work, and
   going back resumes the race. Any other line, even a blank one, is told that the race is over.
+- `--awake` takes one or two of the house's sleepers, with just a comma between them, in any order
+  and capitals. It needs a seed. If it's given twice, the last one counts, as with `--rival`.
+- The first line names whoever is awake, in the chart's order. Above the chart they "lie awake", with
+  a dot on every beat. The others' snores still reach their room, and they hear a step as usual.
+- During the race, nudging somebody who's awake, or trying to, says that they're already awake and
+  costs nothing. Neither Pip nor a hint nudges them.
+- A night is refused if it has no quiet way to the pantry and back, or if any nudges could leave it
+  with none. A way counts however long its waits are.
+- A night that's refused prints just one line, on standard error, which mentions `--awake` and says
+  why. It counts as a wrong argument.
 - A seed is any whole number from -2^63 to 2^63 - 1.
 - The program exits with 0 on `quit` or when the input ends, 1 if the input can't be read, 2 for a
   wrong argument, 101 if the output can't be written, and 141 if its reader has gone.
