@@ -33,8 +33,13 @@ fn heading(race: Race, title: Str) -> Text {
 }
 
 fn sleeper_line(race: Race, room: Room) -> Text {
-  left = "{room.sleeper.title} snores {room.rhythm.length} beats in every {room.rhythm.cycle}"
-  forecast_line(race, left, beat => snore_cell(room.rhythm.snore(beat)))
+  left = if room.is_awake {
+    "{room.sleeper.title} lies awake"
+  } else {
+    "{room.sleeper.title} snores {room.rhythm.length} beats in every {room.rhythm.cycle}"
+  }
+
+  forecast_line(race, left, beat => snore_cell(room.snore(beat)))
 }
 
 fn landing_line(race: Race, landing: Int) -> Text {

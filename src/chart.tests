@@ -34,6 +34,11 @@ test "the sleepers' chart shows each one's own snores" {
     == "Grandpa snores 3 beats in every 5     |  .  .  4  4 |  4  .  .  4 |  4  4  .  ."
 }
 
+test "somebody who's awake has a dot on every beat" {
+  expect sleeper_chart(Race { house: grandpas_house(0).with_awake([0]) })[1]
+    == "Grandpa lies awake                    |  .  .  .  . |  .  .  .  . |  .  .  .  ."
+}
+
 test "the charts fit in 80 columns" (seed: Int, beat: u32, player: Child, rival: Child) {
   race = Race { house: build_house(seed), beat, player, rival }
   expect (chart(race) + sleeper_chart(race)).all(line => line.size <= 80)

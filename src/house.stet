@@ -25,7 +25,13 @@ pub table Sleeper | title: Str {
   rover           | "Rover"
 }
 
-pub data Room { creaks: [Loudness; boards_per_room], sleeper: Sleeper, rhythm: Rhythm }
+pub data Room {
+  creaks: [Loudness; boards_per_room],
+  sleeper: Sleeper,
+  rhythm: Rhythm,
+  is_awake: Bool = false,
+}
+
 pub data House { rooms: [Room; room_count] }
 
 pub fn room_at(floor: Floor, side: Side) -> RoomId { 2 * floor + Int(side) }
@@ -35,13 +41,20 @@ fn adjoins(one: RoomId, other: RoomId) -> Bool {
   (one / 2 - other / 2).abs() + (one % 2 - other % 2).abs() == 1
 }
 
+pub fn Room.snore(self, beat: Beat) -> Loudness {
+  claim result == if @is_awake { 0 } else { @rhythm.snore(beat) }
+
+  if @is_awake { return 0 }
+  @rhythm.snore(beat)
+}
+
 // The combined snoring in a room: its own sleeper's, and half of each one's in an adjoining room.
 pub fn House.snoring(self, room: RoomId, beat: Beat) -> Int {
   claim result == combined_snoring(self, room, beat)
 
-  var total: Int = @rooms[room].rhythm.snore(beat)
+  var total: Int = @rooms[room].snore(beat)
   for other in 0..room_count {
-    if adjoins(room, other) { total += @rooms[other].rhythm.snore(beat) / 2 }
+    if adjoins(room, other) { total += @rooms[other].snore(beat) / 2 }
   }
 
   total
@@ -49,16 +62,16 @@ pub fn House.snoring(self, room: RoomId, beat: Beat) -> Int {
 
 // The same sum for claims, with each neighbor named.
 pub spec fn combined_snoring(house: House, room: RoomId, beat: Beat) -> Int {
-  own = house.rooms[room].rhythm.snore(beat)
-  beside = house.rooms[if room % 2 == 0 { room + 1 } else { room - 1 }].rhythm.snore(beat)
-  above = if room >= 2 { house.rooms[room - 2].rhythm.snore(beat) } else { 0 }
-  below = if room + 2 < room_count { house.rooms[room + 2].rhythm.snore(beat) } else { 0 }
+  own = house.rooms[room].snore(beat)
+  beside = house.rooms[if room % 2 == 0 { room + 1 } else { room - 1 }].snore(beat)
+  above = if room >= 2 { house.rooms[room - 2].snore(beat) } else { 0 }
+  below = if room + 2 < room_count { house.rooms[room + 2].snore(beat) } else { 0 }
   own + beside / 2 + above / 2 + below / 2
 }
 
 // A steady room's own sleeper can cover any of its boards.
 pub spec fn Room.is_steady(self) -> Bool {
-  every creak in @creaks { creak <= @rhythm.volume }
+  not @is_awake and every creak in @creaks { creak <= @rhythm.volume }
 }
 
 pub spec fn House.has_steady_rooms(self) -> Bool {
@@ -86,4 +99,29 @@ pub fn House.nudged(self, room: RoomId) -> House {
   var rooms = @rooms
   rooms[room].rhythm = rooms[room].rhythm.delayed()
   House { rooms }
+}
+
+// The same house, on a night when the sleepers in these rooms lie awake.
+pub fn House.with_awake(self, awake: [RoomId]) -> House {
+  // No board changes, and nor does anybody's rhythm.
+  claim every room in 0..room_count {
+    result.rooms[room] == Room { ..@rooms[room], is_awake: awake.has(room) }
+  }
+
+  var rooms = @rooms
+  for room in 0..room_count { rooms[room].is_awake = awake.has(room) }
+  House { rooms }
+}
+
+// Whatever rhythm somebody who's awake would have had, every room sounds as if it made no noise.
+pub proof fn the_awake_add_nothing(house: House, hushed: House, room: RoomId, beat: Beat) {
+  require every at in 0..room_count {
+    if house.rooms[at].is_awake {
+      hushed.rooms[at].rhythm.volume == 0
+    } else {
+      hushed.rooms[at] == house.rooms[at]
+    }
+  }
+
+  claim house.snoring(room, beat) == hushed.snoring(room, beat)
 }

@@ -33,3 +33,13 @@ test "a nudge uncovers the first beat of a snore, and covers the beat after its 
   nudged = house.nudged(0)
   expect nudged.hears(first_board, start) and not nudged.hears(first_board, start + 3)
 }
+
+test "somebody who's awake adds no snoring, but the others' still reaches their room" {
+  var house = grandpas_house(2)
+  house.rooms[1].rhythm = Rhythm { cycle: 7, length: 2, volume: 5, start: 3 }
+  expect snoring_by_room(house, 3) == [6, 7, 2, 2, 0, 0]
+
+  night = house.with_awake([0])
+  expect snoring_by_room(night, 3) == [2, 5, 0, 2, 0, 0]
+  expect night.hears(first_board, 2) and not night.hears(first_board, 3)
+}
