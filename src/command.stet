@@ -1,6 +1,6 @@
 // Reads a line that the player typed, and writes an action the same way.
 import ./course { Move }
-import ./house { House, RoomId }
+import ./house { House, RoomId, Sleeper }
 import ./race { Action, Route, beats_per_turn }
 
 // A retry holds none if it isn't followed by just a number.
@@ -15,14 +15,29 @@ pub type Command =
   | help
   | quit
 
-pub table Mistake | message: Str {
-  unknown         | "I didn't follow that. Type moves such as aa.b, or help."
-  too_many_moves  | "A turn has only four beats, so give four moves at most."
-  unknown_sleeper | "Nudge whom? Name one of the sleepers on the chart."
-  nothing_to_try  | "Try what? Type try aa.b, or try nudge NAME."
+pub type Mistake =
+  | unknown
+  | too_many_moves
+  | unknown_sleeper
+  | already_awake(Sleeper)
+  | nothing_to_try
+
+pub fn Mistake.message(self) -> Text {
+  match self {
+    :unknown => "I didn't follow that. Type moves such as aa.b, or help."
+    :too_many_moves => "A turn has only four beats, so give four moves at most."
+    :unknown_sleeper => "Nudge whom? Name one of the sleepers on the chart."
+    :already_awake(sleeper) => "{sleeper.title} is already awake."
+    :nothing_to_try => "Try what? Type try aa.b, or try nudge NAME."
+  }
 }
 
 pub fn parse_command(line: Str, house: House) -> Command {
+  // The player can't nudge somebody who's awake, or try to.
+  claim if succeeds and result is :act(:nudge(room)) | :preview(:nudge(room)) {
+    not house.rooms[room].is_awake
+  }
+
   lowered = line.lower_ascii()
   words = lowered.words().list()
   match words {
@@ -49,7 +64,9 @@ fn parse_action(words: [Str], house: House) -> Action {
 }
 
 fn find_sleeper(name: Str, house: House) -> RoomId {
-  house.rooms.find_where(room => room.sleeper.name == name) else fail Mistake.unknown_sleeper
+  room = house.room_of(name) else fail Mistake.unknown_sleeper
+  if house.rooms[room].is_awake { fail Mistake.already_awake(house.rooms[room].sleeper) }
+  room
 }
 
 // The child waits for any beats that are left over.

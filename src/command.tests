@@ -11,6 +11,13 @@ test "a nudge names a sleeper who is in this house" {
   expect parse(each("nudge", "nudge rover", "nudge mum dad")) fails :unknown_sleeper
 }
 
+test "somebody who's awake can't be nudged" {
+  house = silent_house(0).with_awake([2])
+  expect parse_command(each("nudge uncle", "try nudge Uncle"), house) fails :already_awake(:uncle)
+  expect parse_command("nudge nana", house) == :act(:nudge(1))
+  expect Mistake.already_awake(:uncle).message() == "Uncle is already awake."
+}
+
 test "try goes before moves or a nudge" {
   expect parse("try nudge nana") == :preview(:nudge(1))
   expect parse("try b") == :preview(:creep([:step(:b), :wait, :wait, :wait]))
@@ -24,7 +31,7 @@ test "a slip isn't taken for a move" {
 }
 
 test "any line is either a command or a mistake" (line: Text) {
-  _ = parse(line) catch mistake { expect not mistake.message.is_empty() }
+  _ = parse(line) catch mistake { expect not mistake.message().is_empty() }
 }
 
 test "an action that's spelled out reads back the same" (action: Action) {

@@ -30,6 +30,9 @@ pub fn choose(race: Race, level: Level) -> Action {
     :nudge(room) => level.nudges and race.is_exposed_in(race.house.nudged(room))
   }
 
+  // A nudge to somebody who's awake exposes nobody, so it's never chosen.
+  claim if result is :nudge(room) { not race.house.rooms[room].is_awake }
+
   from = race.child(race.chooser()).place
   routes = quiet_routes(race.house, from, race.beat)
     .filter(found => found.route.count(move => move is :step(_)) <= level.max_steps)

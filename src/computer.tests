@@ -32,6 +32,14 @@ test "it nudges a child who is about to win" {
   expect choose(midstride(player_at: 40, rival_at: 35), each(:bold, :sly)) == :nudge(0)
 }
 
+test "in the room of somebody who's awake, it nudges the neighbor whose snore is the cover" {
+  var race = midstride(player_at: 40, rival_at: 35)
+  race.house.rooms[0].creaks = [2; 6]
+  race.house.rooms[1].rhythm = race.house.rooms[0].rhythm
+  race.house = race.house.with_awake([0])
+  expect choose(race, each(:bold, :sly)) == :nudge(1)
+}
+
 test "it doesn't nudge when it can get home first" {
   expect choose(midstride(player_at: 40, rival_at: 41), each(Level.all))
     == :creep([forward, :wait, :wait, :wait])

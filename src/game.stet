@@ -125,7 +125,7 @@ pub fn Game.respond(edit self, line: Str) -> List<Text> uses nothing {
   }
 
   command = parse_command(line, @race.house) catch mistake {
-    return [if @has_ending() { race_is_over } else { mistake.message }, @prompt()]
+    return [if @has_ending() { race_is_over } else { mistake.message() }, @prompt()]
   }
 
   match command {

@@ -9,6 +9,7 @@ import ./rules { is_covered }
 
 pub fn hint(race: Race, level: Level) -> Action {
   claim if result is :creep(route) { is_safe(race, route, level) }
+  claim if result is :nudge(room) { not race.house.rooms[room].is_awake }
 
   best = best_safe_route(race, level)
   var choice = Action.creep(best.route), lead = lead_after(race, choice)
@@ -16,6 +17,7 @@ pub fn hint(race: Race, level: Level) -> Action {
 
   // The rooms are numbered down the chart, so a tie stays with the route or the higher sleeper.
   for room in 0..room_count {
+    if race.house.rooms[room].is_awake { continue }
     nudged_lead = lead_after(race, :nudge(room))
     if nudged_lead > lead {
       choice = :nudge(room)

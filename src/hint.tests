@@ -54,6 +54,13 @@ test "a route that only ties doesn't" {
   expect hinted(near_the_attic(player_at: 40, rival_at: 40), :bold) == "nudge grandpa"
 }
 
+test "in the room of somebody who's awake, the nudge is to the neighbor whose snore is the cover" {
+  var race = near_the_attic(player_at: 40, rival_at: 40)
+  race.house = grandpas_house(2).with_awake([0])
+  race.house.rooms[1].rhythm = race.house.rooms[0].rhythm
+  expect hinted(race, :bold) == "nudge nana"
+}
+
 // Every way for Pip to spend the rest of the player's turn.
 fn answers(level: Level) -> List<Action> {
   moves = [Move.wait, forward, Move.step(:b)]

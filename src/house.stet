@@ -36,6 +36,11 @@ pub data House { rooms: [Room; room_count] }
 
 pub fn room_at(floor: Floor, side: Side) -> RoomId { 2 * floor + Int(side) }
 
+// The name is in lower case.
+pub fn House.room_of(self, name: Str) -> RoomId? {
+  @rooms.find_where(room => room.sleeper.name == name)
+}
+
 // Whether two rooms share a wall, or one is directly above the other.
 fn adjoins(one: RoomId, other: RoomId) -> Bool {
   (one / 2 - other / 2).abs() + (one % 2 - other % 2).abs() == 1
