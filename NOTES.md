@@ -1,9 +1,9 @@
 # Notes
 
 ## Open questions
-- **Should a night be refused if only some nudges would leave no way through?** It is, as is one with
-  no way from the start, since rule 7 has to hold on every night. The alternative is to play such a
-  night, and refuse just the nudges that would close the way, both the player's and Pip's.
+- **Should a night with no quiet way through be refused?** It is, as `7 --awake dad,uncle` is, since
+  rule 7 has to hold on every night. That's about a fifth of the pairs, and no single name. The
+  ticket's examples don't include it. The alternative is a race that nobody can finish.
 
 ## Rules that must always hold
 1. My step is heard exactly when its creak is louder than the combined snoring in that room on that
@@ -72,8 +72,8 @@
   a dot on every beat. The others' snores still reach their room, and they hear a step as usual.
 - During the race, nudging somebody who's awake, or trying to, says that they're already awake and
   costs nothing. Neither Pip nor a hint nudges them.
-- A night is refused if it has no quiet way to the pantry and back, or if any nudges could leave it
-  with none. A way counts however long its waits are.
+- A night is refused if it has no quiet way to the pantry and back. A way counts however long its
+  waits are. Nudges can neither open a way nor close the last one.
 - A night that's refused prints just one line, on standard error, which mentions `--awake` and says
   why. It counts as a wrong argument.
 - A seed is any whole number from -2^63 to 2^63 - 1.

@@ -74,6 +74,20 @@ pub spec fn combined_snoring(house: House, room: RoomId, beat: Beat) -> Int {
   own + beside / 2 + above / 2 + below / 2
 }
 
+// The snoring in a room on a beat when everyone who's asleep snores.
+pub fn House.loudest_snoring(self, room: RoomId) -> Int {
+  var total: Int = @rooms[room].volume()
+  for other in 0..room_count {
+    if adjoins(room, other) { total += @rooms[other].volume() / 2 }
+  }
+
+  total
+}
+
+fn Room.volume(self) -> Loudness {
+  if @is_awake { 0 } else { @rhythm.volume }
+}
+
 // A steady room's own sleeper can cover any of its boards.
 pub spec fn Room.is_steady(self) -> Bool {
   not @is_awake and every creak in @creaks { creak <= @rhythm.volume }
