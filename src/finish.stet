@@ -4,7 +4,7 @@ import ./house { House, Side }
 import ./race { Race, Who }
 import ./rhythm { Beat }
 import ./rules { can_get_home, destination, is_heard }
-import ./way_home { patient_beats }
+import ./way_home { longest_way_beats }
 
 pub data Finishes { player: Beat, rival: Beat }
 
@@ -43,7 +43,7 @@ fn earliest_arrival(house: House, from: Place, beat: Beat) -> Beat {
   claim can_get_home(house, from, beat, result + 1) and not can_get_home(house, from, beat, result)
 
   var front = Front { distance: from.distance, in_a: from.side == :a, in_b: from.side == :b }
-  for now in beat..beat + patient_beats {
+  for now in beat..beat + longest_way_beats {
     invariant front.distance < finish_distance and (front.in_a or front.in_b)
     invariant every until: Int {
       if until >= now {

@@ -5,6 +5,7 @@ import ./command { parse_command, spell }
 import ./computer { Level }
 import ./finish { best_finishes }
 import ./hint { hint }
+import ./night { keep_awake }
 import ./preview { preview }
 import ./race { Action, Race, Who, beats_between_choices, beats_per_turn, was_heard }
 import ./recap { Turn, recap }
@@ -85,8 +86,16 @@ pub proof fn later_turns_are_forgotten(early: Game, turn: Int, game: Game, next:
   claim if back.is_just_before(turn, next) { back == early }
 }
 
-pub fn Game.new(seed: Int, level: Level) -> Game uses nothing {
-  Game { race: Race { house: build_house(seed) }, level }
+pub fn Game.new(seed: Int, level: Level, awake: Str? = none) -> Game uses nothing {
+  usual = build_house(seed)
+  house = if awake is some(names) { keep_awake(usual, names) } else { usual }
+  Game { race: Race { house }, level }
+}
+
+pub fn Game.title(self, seed: Int) -> Text {
+  title = "CREEPING UNDER THE SNORES, against {@level.name} Pip in house {seed}"
+  awake = @race.house.rooms.filter(room => room.is_awake).map(room => room.sleeper.title)
+  if awake.is_empty() { title } else { "{title}, with {awake.join(" and ")} awake" }
 }
 
 pub fn Game.has_ending(self) -> Bool { @race.ending() is not none }

@@ -1,10 +1,12 @@
-// snores [SEED] [--rival drowsy|bold|sly]
+// snores [SEED] [--rival drowsy|bold|sly] [--awake NAMES]
 //
 // Passes the player's lines to the game, and prints its replies.
 import cli
 import io
+import system
 import ./computer { Level }
 import ./game { Game }
+import ./night { Refusal }
 
 // A fresh seed is kept short, so that it's easy to type again.
 const fresh_seeds = 100_000
@@ -13,20 +15,29 @@ const fresh_seeds = 100_000
 data Options {
   seed: Int?,            // builds the same house each time
   rival: Level = :bold,  // how well Pip plays
+  awake: Text?,          // keeps one or two of that house's sleepers awake, as in mum,uncle
 }
 
-Options is cli.Cli { seed as "SEED", rival as "--rival" }
+Options is cli.Cli { seed as "SEED", rival as "--rival", awake as "--awake NAMES" }
 
 fn main() -> u8 {
   options = cli.read<Options>("snores") catch e { return cli.report(e) }
-  play(options) catch e { return io.report(1, "snores: {e}") }
+  play(options) catch e {
+    return match e {
+      Refusal(refusal) => io.report(2, "snores: {system.unquoted_line(refusal.message())}")
+      io.Error(reason) => io.report(1, "snores: {reason}")
+    }
+  }
+
   0
 }
 
 fn play(options: Options) {
+  if options.awake is not none and options.seed is none { fail Refusal.no_seed }
+
   seed = options.seed else Random.below(fresh_seeds)
-  var game = Game.new(seed, options.rival), input = io.stdin()
-  print_lines(["CREEPING UNDER THE SNORES, against {options.rival.name} Pip in house {seed}", ""])
+  var game = Game.new(seed, options.rival, options.awake), input = io.stdin()
+  print_lines([game.title(seed), ""])
   print_lines(game.opening())
   while not game.has_quit {
     line = input.read_line() else return

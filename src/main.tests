@@ -73,6 +73,41 @@ test "a seed has to be a whole number, and a rival one of the three" with scenar
   })
 }
 
+test "the first line says who is awake, in the chart's order" with scenarios {
+  (arguments, ending) = each(
+    ("7 --awake dad", "bold Pip in house 7, with Dad awake"),
+    ("7 --rival sly --awake MUM,uncle", "sly Pip in house 7, with Uncle and Mum awake"),
+    ("--awake grandpa 12 --rival drowsy", "drowsy Pip in house 12, with Grandpa awake"),
+    ("0 --awake cook,uncle", "bold Pip in house 0, with Cook and Uncle awake"),
+    ("7 --awake mum --awake dad", "bold Pip in house 7, with Dad awake"),
+  )
+
+  with_tool(() => {
+    run = run_command(arguments)
+    expect run.exit_code == 0 and run.stderr == ""
+    expect run.stdout.starts_with("CREEPING UNDER THE SNORES, against {ending}\n")
+  })
+}
+
+test "a night that can't be played gets one line of why, and exits with 2" with scenarios {
+  (arguments, why) = each(
+    ("--awake dad", "needs a seed, since each house has its own sleepers"),
+    ("7 --awake", "needs a value after it: NAMES (see --help)"),
+    ("7 --awake=", "has an empty name"),
+    ("7 --awake dad,", "has an empty name"),
+    ("7 --awake cook", "names \"cook\", who isn't in this house"),
+    ("7 --awake dad,Dad", "names Dad twice"),
+    ("7 --awake uncle,nana,auntie", "takes two names at most"),
+    ("7 --awake dad,uncle", "would leave no quiet way to the pantry and back"),
+  )
+
+  with_tool(() => {
+    refused = run_command(arguments, input: "hint\n")
+    expect refused.exit_code == 2 and refused.stdout == ""
+    expect refused.stderr == "snores: --awake {why}\n"
+  })
+}
+
 test "a reader that goes away ends the tool with 141" with scenarios {
   with_tool(() => {
     process = start_command("7")

@@ -7,6 +7,9 @@ pub type Loudness = Int where 0 <= it <= 9
 
 pub type Cycle = Int where 2 <= it <= 9
 
+// Every cycle divides this, so all of a house's snoring repeats after this many beats.
+pub const common_cycle = 2520
+
 // A snore of `length` beats begins on the beat `start`, and every `cycle` beats before and after.
 pub data Rhythm { cycle: Cycle, length: Int, volume: Loudness, start: Beat }
   where 1 <= length < cycle

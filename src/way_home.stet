@@ -2,13 +2,17 @@
 // floor's steady room, and only steps as that room's own sleeper begins a snore.
 import ./course { Move, Place, finish_distance, steps_per_floor }
 import ./house { Floor, House, Side, floor_count, room_at }
-import ./rhythm { Beat }
+import ./rhythm { Beat, common_cycle }
 import ./rules { destination, end_of, is_covered, is_heard }
 
 const longest_cycle = 9
 
 // Each step may wait out a cycle, and one extra step may be needed to cross to the steady room.
 pub const patient_beats = longest_cycle * (finish_distance + 1)
+
+// With somebody awake, a step may have to wait for several snores to meet, and so may a crossing
+// before it.
+pub const longest_way_beats = 2 * common_cycle * finish_distance
 
 // Whether the patient child gets home from here unheard. The clock has to have that long to run.
 pub spec fn has_way_home(house: House, from: Place, beat: Beat) -> Bool {

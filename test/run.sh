@@ -66,3 +66,4 @@ expect_exit 2 "$PROGRAM" attic
 
 expect_exit 0 "$PROGRAM" --help
 expect_text out usage
+expect_text out '--awake NAMES'
