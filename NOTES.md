@@ -4,6 +4,10 @@
 - **Should a night with no quiet way through be refused?** It is, as `7 --awake dad,uncle` is, since
   rule 7 has to hold on every night. That's about a fifth of the pairs, and no single name. The
   ticket's examples don't include it. The alternative is a race that nobody can finish.
+- **Should sly Pip take a risk when there's no other way on?** It doesn't, since the ticket leaves
+  its play as it is. On about one night in a thousand, such as `125 --awake mum,cook`, its only cover
+  could always be nudged away, so it waits until a nudge changes that. A hint takes no such risk
+  either. The alternative is for Pip to play boldly once waiting can't help.
 
 ## Rules that must always hold
 1. My step is heard exactly when its creak is louder than the combined snoring in that room on that

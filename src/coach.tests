@@ -51,7 +51,8 @@ pub fn Coach.recap(self) -> List<Text> {
 // The action, and the line that gives it.
 pub fn Coach.hint(self, referee: Referee) -> (Text, Text) {
   route = @best_route(referee)
-  nudges = referee.house.rooms.map(room => option(referee, "nudge {room.name.lower_ascii()}"))
+  asleep = referee.house.rooms.filter(room => not room.is_awake())
+  nudges = asleep.map(room => option(referee, "nudge {room.name.lower_ascii()}"))
   greatest_lead = nudges.map(nudge => nudge.pip - nudge.you).max() else panic("no sleepers")
   is_win = route.you < referee.beat + 4 and route.you < route.pip
   best = if is_win or greatest_lead <= route.pip - route.you {

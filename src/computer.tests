@@ -1,7 +1,8 @@
 import ./builder { build_house }
 import ./course { Move, Place }
 import ./fixtures { grandpas_house, silent_house }
-import ./house { Side }
+import ./house { House, RoomId, Side }
+import ./night { keep_awake }
 import ./race { Child, Ending }
 
 const forward = Move.step(:a)
@@ -72,14 +73,37 @@ test "it's only ever heard just after a nudge" (seed: Int, level: Level, actions
 }
 
 test "it gets home if it's left alone" (seed: Int, level: Level) {
-  var race = Race { house: build_house(seed) }
-  while race.ending() is none and race.beat < 200 {
+  expect left_alone(build_house(seed), level, until: 200).ending() == :won_by(:rival)
+}
+
+test "when drowsy or bold, it also gets home with somebody awake" (
+  seed: Int,
+  one: RoomId,
+  other: RoomId,
+) {
+  usual = build_house(seed)
+  names = Set.of([one, other]).map(room => usual.rooms[room].sleeper.name).join(",")
+  house = keep_awake(usual, names) catch :no_way { return }
+  expect left_alone(house, each(:drowsy, :bold), until: 1000).ending() == :won_by(:rival)
+}
+
+// Mum's first board is only covered on the last two beats of Pip's turns, where a nudge to Auntie
+// or Rover would expose the step.
+test "when sly, it waits for good if its only cover could always be nudged away" {
+  house = keep_awake(build_house(125), "mum,cook")
+  expect left_alone(house, :sly, until: 1000).rival.place.distance == 33
+  expect left_alone(house.nudged(4).nudged(4), :sly, until: 1000).ending() == :won_by(:rival)
+}
+
+fn left_alone(house: House, level: Level, until: Int) -> Race {
+  var race = Race { house }
+  while race.ending() is none and race.beat < until {
     _ = race.play(
       if race.chooser() is :rival { choose(race, level) } else { :creep([Move.wait; 4]) }
     )
   }
 
-  expect race.ending() == :won_by(:rival)
+  race
 }
 
 // Every route that the level allows, whether or not it's quiet, and every nudge that exposes.

@@ -1,5 +1,6 @@
 import ./coach { Coach }
 import ./course { Move }
+import ./house { RoomId }
 import ./referee { Referee }
 
 test "looking, trying and mistyping cost no time" {
@@ -43,8 +44,8 @@ fn keys_of(moves: [Move]) -> Text {
 }
 
 // Plays up to 30 turns, and returns the replies. Every third is one of the whims, while they last.
-fn play_with_referee(seed: Int, level: Level, whims: [Action]) -> Text {
-  var game = Game.new(seed, level), replies = List<Text>()
+fn play_with_referee(seed: Int, level: Level, whims: [Action], awake: Str? = none) -> Text {
+  var game = Game.new(seed, level, awake), replies = List<Text>()
   var referee = Referee(game.opening())
   expect referee.gist(game.opening()[help_lines().size..]) == referee.situation()
 
@@ -87,8 +88,8 @@ test "the referee sees each child exposed, each ending, and the hundredth beat" 
 }
 
 // Plays the hints, apart from every third turn while the whims last, and returns the last recap.
-fn play_with_coach(seed: Int, level: Level, whims: [Action]) -> Text {
-  var game = Game.new(seed, level), referee = Referee(game.opening())
+fn play_with_coach(seed: Int, level: Level, whims: [Action], awake: Str? = none) -> Text {
+  var game = Game.new(seed, level, awake), referee = Referee(game.opening())
   var coach = Coach(referee, pip_nudges: level != :drowsy)
   for turn in 0..30 {
     (hinted, hint_line) = coach.hint(referee)
@@ -109,7 +110,7 @@ fn play_with_coach(seed: Int, level: Level, whims: [Action]) -> Text {
       referee.pip.keys = keys_of(game.race.rival.plan).into_bytes()
     }
 
-    coach.note_turn(line, hinted, referee, reply)
+    if not reply[0].ends_with("already awake.") { coach.note_turn(line, hinted, referee, reply) }
     if game.has_ending() { break }
   }
 
@@ -124,6 +125,33 @@ test "the hints and the recap are what the printed charts lead to" (
   whims: List<Action>,
 ) {
   _ = play_with_coach(seed, level, whims)
+}
+
+// Both rooms' sleepers, or just the first if they're the same or would leave no way through.
+fn awake_names(seed: Int, rooms: (RoomId, RoomId)) -> Text {
+  house = build_house(seed)
+  first = house.rooms[rooms.0].sleeper.name
+  both = "{first},{house.rooms[rooms.1].sleeper.name}"
+  _ = keep_awake(house, both) catch :repeated(_) | :no_way { return first }
+  both
+}
+
+test "with somebody awake, the game still does what its printed charts foretell" (
+  seed: Int,
+  level: Level,
+  whims: List<Action>,
+  rooms: (RoomId, RoomId),
+) {
+  _ = play_with_referee(seed, level, whims, awake_names(seed, rooms))
+}
+
+test "with somebody awake, the hints and the recap are still what the charts lead to" (
+  seed: Int,
+  level: Level,
+  whims: List<Action>,
+  rooms: (RoomId, RoomId),
+) {
+  _ = play_with_coach(seed, level, whims, awake_names(seed, rooms))
 }
 
 test "the coach sees every kind of incident" {
@@ -266,6 +294,16 @@ test "after the ending, recap, help and a retry of no turn leave it as it is" {
   expect game == lost_game()
   expect game.respond(each("quit", "q")) == ["You tiptoe back to bed. Good night."]
     and game.has_quit
+}
+
+test "a nudge to somebody who's awake costs no turn, and after the ending the race is just over" {
+  var game = Game.new(7, :bold, "dad")
+  line = each("nudge dad", "try nudge Dad")
+  expect game.respond(line) == ["Dad is already awake.", move_prompt]
+  expect game == Game.new(7, :bold, "dad")
+
+  while not game.has_ending() { _ = game.respond(".") }
+  expect game.respond(line) == ["The race is over.", ending_prompt]
 }
 
 test "going back from the ending resumes the race" {

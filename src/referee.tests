@@ -34,6 +34,8 @@ pub fn Referee.gist(self, reply: [Text]) -> List<Text> {
 
 // Plays the line that was typed and Pip's answer, and returns what the reply's gist should be.
 pub fn Referee.follow(edit self, typed: Str, gist: [Text]) -> List<Text> {
+  if @refusal(typed) is some(line) { return [line, prompt] }
+
   var lines = @play(:you, typed)
   if @is_over() { return lines + @situation() }
 
@@ -49,6 +51,11 @@ pub fn Referee.follow(edit self, typed: Str, gist: [Text]) -> List<Text> {
   }
 
   lines + @situation()
+}
+
+fn Referee.refusal(self, typed: Str) -> Text? {
+  room = @house.rooms[@sleeper_room(try typed.strip_prefix("nudge "))]
+  if room.is_awake() { "{room.name} is already awake." } else { none }
 }
 
 fn agreement(lines: [Text], gist: [Text]) -> Int {
@@ -120,6 +127,8 @@ fn remarks(child: Child, walker: Walker, footfall: Footfall) -> List<Text> {
 
 // What `try` should say of this line. The referee finds out by playing it, with no answer from Pip.
 pub fn Referee.foretell(self, typed: Str) -> List<Text> {
+  if @refusal(typed) is some(line) { return [line, prompt] }
+
   var trial = copy self, lines = List<Text>()
   _ = trial.commit(:you, typed)
   if typed.strip_prefix("nudge ") is some(name) {

@@ -66,6 +66,7 @@ pub fn Walker.will_be_heard(self, house: PrintedHouse, beat: Int) -> Bool {
 pub fn Walker.exposers(self, house: PrintedHouse, beat: Int) -> List<Text> {
   var names = List<Text>()
   for room in 0..6 {
+    if house.rooms[room].is_awake() { continue }
     var nudged = copy house
     nudged.nudge(room)
     if @will_be_heard(nudged, beat) and not @will_be_heard(house, beat) {
