@@ -39,6 +39,30 @@ test "somebody who's awake has a dot on every beat" {
     == "Grandpa lies awake                    |  .  .  .  . |  .  .  .  . |  .  .  .  ."
 }
 
+test "house 7 has its usual boards and rhythms with Uncle and Mum awake" {
+  race = Race { house: build_house(7).with_awake([1, 5]) }
+  expect (sleeper_chart(race) + chart(race)).join("\n") == """
+                                     beat |  0  1  2  3 |  4  5  6  7 |  8  9 10 11
+    Dad snores 2 beats in every 4         |  .  3  3  . |  .  3  3  . |  .  3  3  .
+    Uncle lies awake                      |  .  .  .  . |  .  .  .  . |  .  .  .  .
+    Rover snores 4 beats in every 7       |  .  .  4  4 |  4  4  .  . |  .  4  4  4
+    Nana snores 2 beats in every 6        |  4  4  .  . |  .  .  4  4 |  .  .  .  .
+    Auntie snores 5 beats in every 9      |  4  4  4  . |  .  .  .  4 |  4  4  4  4
+    Mum lies awake                        |  .  .  .  . |  .  .  .  . |  .  .  .  .
+                   creaks ->         beat |  0  1  2  3 |  4  5  6  7 |  8  9 10 11
+    [attic] YP
+      a Dad        2   2   2   3   3   2  |  .  3  5  2 |  2  5  3  . |  .  5  5  2
+      b Uncle      2   0   1   0   0   4  |  2  3  1  . |  .  1  3  2 |  .  1  1  .
+    [upper landing]
+      a Rover      4   4   4   4   2   3  |  4  5  7  4 |  4  5  3  4 |  2  7  7  6
+      b Nana       2   5   3   2   2   3  |  4  4  2  2 |  2  2  4  4 |  .  2  2  2
+    [lower landing]
+      a Auntie     0   2   3   3   0   5  |  4  4  6  2 |  2  2  .  4 |  4  6  6  6
+      b Mum        4   2   3   4   2   4  |  4  4  2  . |  .  .  2  4 |  2  2  2  2
+    [pantry]
+    """
+}
+
 test "the charts fit in 80 columns" (seed: Int, beat: u32, player: Child, rival: Child) {
   race = Race { house: build_house(seed), beat, player, rival }
   expect (chart(race) + sleeper_chart(race)).all(line => line.size <= 80)

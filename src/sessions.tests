@@ -6,8 +6,8 @@ import ./game { Game }
 const routine = ["[", "Beat ", "Steps to go", "Pip is ", "Your move?"]
 
 // The lines to type are given with commas between them.
-fn session(seed: Int, level: Level, typed: Str) -> Text {
-  var game = Game.new(seed, level), lines = List<Text>()
+fn session(seed: Int, level: Level, typed: Str, awake: Str? = none) -> Text {
+  var game = Game.new(seed, level, awake), lines = List<Text>()
   for line in typed.split(',') { lines += game.respond(line) }
   lines.retain(line => {
     not (line.is_empty() or line.contains("|") or routine.any(start => line.starts_with(start)))
@@ -211,5 +211,76 @@ test "a tie stays for a recap" {
     There's no such turn to go back to.
     What now? (recap, undo, retry N, or quit)
     You tiptoe back to bed. Good night.
+    """
+}
+
+test "Dad lies awake, and can't be nudged" {
+  typed = "nudge dad,try nudge Dad,try .aaa,hint,bbbb,recap,quit"
+  expect session(7, :bold, typed, awake: "dad") == """
+    Dad is already awake.
+    Dad is already awake.
+    If you went, and nobody nudged:
+      Beat 0   You: still
+      Beat 1   You: CREAK 2 over snore 1!
+    Hint: bbbb (best finish: you 48, Pip 58)
+    Turn  Played         Hint           Best finish
+    0                                   you 48, Pip 58
+    1     bbbb           bbbb           you 48, Pip 58
+    You tiptoe back to bed. Good night.
+    """
+}
+
+test "with two awake, one of them hears a step in the usual words" {
+  typed = "nudge mum,nudge uncle,.aaa,try nudge rover,undo,...b,recap,hint"
+  expect session(7, :sly, typed, awake: "MUM,uncle") == """
+    Mum is already awake.
+    Uncle is already awake.
+    If you nudged Rover:
+      Beat 4   Pip: creak 2 under snore 2
+      Beat 5   Pip: creak 3 under snore 5
+    Back to just before turn 1.
+      "Burglars!" mumbles Uncle. You scurry back to the attic.
+    Turn  Played         Hint           Best finish
+    0                                   you 67, Pip 67
+    1     ...b           bbbb           you 67, Pip 67  You were heard.
+    Hint: aaa. (best finish: you 67, Pip 67)
+    """
+}
+
+test "a whole race is won with Grandpa awake" {
+  typed = ".aaa,nudge cook,.aaa,.abb,nudge cook,nudge cook,..bb,bb.b,nudge uncle,nudge dad,aaa.,"
+    + "aa.a,aaaa,..aa,aaaa,a..a,.aaa,a...,a.aa,a...,.aa.,nudge grandpa,undo,nudge grandpa,quit"
+  expect session(12, :drowsy, typed, awake: "grandpa") == """
+      You nudge Cook, whose snores now come a beat later.
+      You nudge Cook, whose snores now come a beat later.
+      "Burglars!" mumbles Uncle. Pip scurries back to the attic.
+      You nudge Cook, whose snores now come a beat later.
+      You nudge Uncle, whose snores now come a beat later.
+      "Burglars!" mumbles Uncle. Pip scurries back to the attic.
+      You nudge Dad, whose snores now come a beat later.
+      You grab a biscuit! Now climb the chart, whose boards turn to face you.
+      Pip grabs a biscuit and turns for home.
+    You dive under the blankets with your biscuit. You win!
+    What now? (recap, undo, retry N, or quit)
+    The race is over.
+    What now? (recap, undo, retry N, or quit)
+    Back to just before turn 21.
+    Grandpa is already awake.
+    You tiptoe back to bed. Good night.
+    """
+}
+
+test "Pip nudges a neighbor to expose a step in the room of somebody who's awake" {
+  typed = ".aa.,...a,a..b,hint,recap"
+  expect session(0, :bold, typed, awake: "cook,uncle") == """
+      Pip nudges Dad, whose snores now come a beat later.
+      "Mice again!" growls Cook. You scurry back to the attic.
+    Hint: ..aa (best finish: you 92, Pip 86)
+    Turn  Played         Hint           Best finish
+    0                                   you 92, Pip 92
+    1     .aa.           ..aa           you 92, Pip 92
+    2     ...a           ....           you 92, Pip 92
+    3     a..b           a...           you 92, Pip 86  Pip nudged Dad. You were heard.
+    Your lead fell most on turn 3, by 6.
     """
 }

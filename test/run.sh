@@ -51,6 +51,18 @@ expect_text out 'Back to just before turn 2006.'
 printf 'hint\n' | "$PROGRAM" 352 | tail -n 2 > fresh
 tail -n 2 out | cmp - fresh
 
+# A slow night is played to its end, and one with no way through is refused.
+expect_exit 0 "$PROGRAM" 510 --awake nana,uncle --rival drowsy < waits
+expect_text out 'Pip wins!'
+expect_exit 2 "$PROGRAM" 7 --awake dad,uncle < waits
+expect_text err '--awake'
+test ! -s out
+
+# A refusal is one line, whatever the name holds.
+expect_exit 2 "$PROGRAM" 7 --awake "$(printf 'da\nd\377')" < waits
+expect_text err '--awake'
+test "$(wc -l < err)" = 1
+
 # Neither a 10 MB line nor one that isn't UTF-8 ends the game.
 { head -c 10000000 /dev/zero | tr '\0' a; printf '\n\377\nquit\n'; } > odd
 expect_exit 0 "$PROGRAM" 7 < odd
