@@ -8,7 +8,7 @@ import ./house { House, Room, Sleeper, boards_per_room, floor_count, room_count 
 import ./rhythm { Cycle, Loudness, Rhythm }
 
 pub fn build_house(seed: Int) -> House uses nothing {
-  claim result.has_steady_rooms()
+  claim result.has_steady_rooms() and result.has_usual_rhythms() and not result.has_somebody_awake()
 
   // No two sleepers snore on the same cycle, or answer to the same name.
   claim every one in 0..room_count {
@@ -39,6 +39,7 @@ pub fn build_house(seed: Int) -> House uses nothing {
 
 fn random_room(edit rng: Rng, sleeper: Sleeper, cycle: Cycle, is_tricky: Bool) -> Room {
   claim result.sleeper == sleeper and result.rhythm.cycle == cycle
+  claim 3 * result.rhythm.length >= cycle and not result.is_awake
   claim is_tricky or result.is_steady()
 
   rhythm = random_rhythm(edit rng, cycle)

@@ -30,7 +30,7 @@ pub fn choose(race: Race, level: Level) -> Action {
     :nudge(room) => level.nudges and race.is_exposed_in(race.house.nudged(room))
   }
 
-  // A nudge to somebody who's awake exposes nobody, so it's never chosen.
+  // It never nudges somebody who's awake.
   claim if result is :nudge(room) { not race.house.rooms[room].is_awake }
 
   from = race.child(race.chooser()).place

@@ -1,6 +1,7 @@
 // A game as the player meets it: a line comes in, and lines go out.
 import ./builder { build_house }
 import ./chart { chart, sleeper_chart }
+import ./chorus { choruses_lead_home }
 import ./command { parse_command, spell }
 import ./computer { Level }
 import ./finish { best_finishes }
@@ -10,8 +11,9 @@ import ./preview { preview }
 import ./race { Action, Race, Who, beats_between_choices, beats_per_turn, was_heard }
 import ./recap { Turn, recap }
 import ./rhythm { Beat }
+import ./rules { can_get_home }
 import ./story
-import ./way_home { has_way_home, patient_beats, steady_rooms_lead_home }
+import ./way_home { has_way_home, longest_way_beats, patient_beats, steady_rooms_lead_home }
 
 const help: Str = embed "help.txt"
 const move_prompt = "Your move? (such as aa.b, nudge NAME, try aa.b, or help)"
@@ -24,14 +26,12 @@ pub type Game {
   turns: List<Turn> = [],
   pub readonly has_quit: Bool = false,
 }
-  claim @race.house.has_steady_rooms()
+  claim @race.house.is_playable()
   claim if @race.ending() is none { awaits_player(@race) }
 
   // Play can resume from before any turn.
   claim every turn in @turns {
-    turn.before.house.has_steady_rooms()
-      and turn.before.ending() is none
-      and awaits_player(turn.before)
+    turn.before.house.is_playable() and turn.before.ending() is none and awaits_player(turn.before)
   }
 
 // Between lines it's the player's choice, and the rest of Pip's turn is covered by the snores.
@@ -53,11 +53,23 @@ spec fn Game.is_just_before(self, turn: Int, later: Game) -> Bool {
 
 // Whatever has been typed so far, both children have a quiet way to the pantry and back.
 pub proof fn there_is_always_a_way_home(game: Game, who: Who) {
+  require not game.race.house.has_somebody_awake()
   require Beat.of(game.race.beat + patient_beats) is not none
 
   claim has_way_home(game.race.house, game.race.child(who).place, game.race.beat)
 
   steady_rooms_lead_home(game.race.house, game.race.child(who).place, game.race.beat)
+}
+
+// The same goes for a night with somebody awake, though the waits may be longer.
+pub proof fn lying_awake_leaves_a_way_home(game: Game, who: Who) {
+  spec until = game.race.beat + longest_way_beats
+
+  require game.race.house.has_somebody_awake(), Beat.of(until) is not none
+
+  claim can_get_home(game.race.house, game.race.child(who).place, game.race.beat, until)
+
+  choruses_lead_home(game.race.house, game.race.child(who).place, game.race.beat, until)
 }
 
 // A player who takes the hint isn't heard in either half of the turn, whatever Pip's level lets it
@@ -87,6 +99,11 @@ pub proof fn later_turns_are_forgotten(early: Game, turn: Int, game: Game, next:
 }
 
 pub fn Game.new(seed: Int, level: Level, awake: Str? = none) -> Game uses nothing {
+  // Without any names, it's the seed's usual house, where nobody is awake.
+  claim if awake is none {
+    succeeds and result.race == Race { house: build_house(seed) }
+  }
+
   usual = build_house(seed)
   house = if awake is some(names) { keep_awake(usual, names) } else { usual }
   Game { race: Race { house }, level }

@@ -76,6 +76,8 @@ pub spec fn combined_snoring(house: House, room: RoomId, beat: Beat) -> Int {
 
 // The snoring in a room on a beat when everyone who's asleep snores.
 pub fn House.loudest_snoring(self, room: RoomId) -> Int {
+  claim result == combined_volume(self, room)
+
   var total: Int = @rooms[room].volume()
   for other in 0..room_count {
     if adjoins(room, other) { total += @rooms[other].volume() / 2 }
@@ -88,6 +90,13 @@ fn Room.volume(self) -> Loudness {
   if @is_awake { 0 } else { @rhythm.volume }
 }
 
+pub spec fn combined_volume(house: House, room: RoomId) -> Int {
+  beside = house.rooms[if room % 2 == 0 { room + 1 } else { room - 1 }].volume()
+  above = if room >= 2 { house.rooms[room - 2].volume() } else { 0 }
+  below = if room + 2 < room_count { house.rooms[room + 2].volume() } else { 0 }
+  house.rooms[room].volume() + beside / 2 + above / 2 + below / 2
+}
+
 // A steady room's own sleeper can cover any of its boards.
 pub spec fn Room.is_steady(self) -> Bool {
   not @is_awake and every creak in @creaks { creak <= @rhythm.volume }
@@ -97,6 +106,38 @@ pub spec fn House.has_steady_rooms(self) -> Bool {
   every floor in 0..floor_count {
     @rooms[2 * floor].is_steady() or @rooms[2 * floor + 1].is_steady()
   }
+}
+
+pub spec fn House.has_somebody_awake(self) -> Bool {
+  any room in 0..room_count { @rooms[room].is_awake }
+}
+
+// The cycles are 4 to 9, one of each, and every snore fills at least a third of its cycle.
+pub spec fn House.has_usual_rhythms(self) -> Bool {
+  every one in 0..room_count {
+    4 <= @rooms[one].rhythm.cycle <= 3 * @rooms[one].rhythm.length
+      and every other in 0..one { @rooms[one].rhythm.cycle != @rooms[other].rhythm.cycle }
+  }
+}
+
+// Whether the room's loudest snoring covers both this board and the next.
+pub spec fn House.covers_pair(self, room: RoomId, column: Int) -> Bool {
+  0 <= column < boards_per_room - 1
+    and @rooms[room].creaks[column] <= combined_volume(self, room)
+    and @rooms[room].creaks[column + 1] <= combined_volume(self, room)
+}
+
+pub spec fn House.is_passable(self) -> Bool {
+  every floor in 0..floor_count {
+    every column in 0..boards_per_room - 1 {
+      @covers_pair(2 * floor, column) or @covers_pair(2 * floor + 1, column)
+    }
+  }
+}
+
+// What a way home depends on.
+pub spec fn House.is_playable(self) -> Bool {
+  if @has_somebody_awake() { @has_usual_rhythms() and @is_passable() } else { @has_steady_rooms() }
 }
 
 pub fn House.creak(self, board: Board) -> Loudness { @rooms[board.room].creaks[board.column] }
@@ -114,6 +155,7 @@ pub fn House.nudged(self, room: RoomId) -> House {
   claim result.rooms[room] == Room { ..@rooms[room], rhythm: @rooms[room].rhythm.delayed() }
   claim every other in 0..room_count { other == room or result.rooms[other] == @rooms[other] }
   claim result.has_steady_rooms() == @has_steady_rooms()
+  claim result.is_playable() == @is_playable()
 
   var rooms = @rooms
   rooms[room].rhythm = rooms[room].rhythm.delayed()

@@ -1,5 +1,7 @@
 // A harder night in a seed's house, with one or two of its sleepers lying awake.
-import ./house { House, RoomId, Side, Sleeper, boards_per_room, floor_count, room_at }
+import ./house {
+  House, Room, RoomId, Side, Sleeper, boards_per_room, floor_count, room_at, room_count,
+}
 
 const max_awake = 2
 
@@ -18,12 +20,28 @@ pub fn Refusal.message(self) -> Text {
 
 // The names have commas between them.
 pub fn keep_awake(house: House, names: Str) -> House {
+  claim if succeeds { result.has_somebody_awake() and result.is_passable() }
+
+  // No board changes, and nor does anybody's rhythm.
+  claim if succeeds {
+    every room in 0..room_count {
+      Room { ..result.rooms[room], is_awake: house.rooms[room].is_awake } == house.rooms[room]
+    }
+  }
+
+  // Good names are only refused if the night isn't passable.
+  claim if find_rooms(house, names) returns rooms {
+    succeeds == house.with_awake(rooms).is_passable()
+  }
+
   night = house.with_awake(find_rooms(house, names))
   if not has_way_through(night) { fail Refusal.no_way }
   night
 }
 
 fn find_rooms(house: House, names: Str) -> List<RoomId> {
+  claim if succeeds { 1 <= result.size <= max_awake }
+
   var rooms = List<RoomId>()
   for name in names.split(',') {
     if rooms.size == max_awake { fail Refusal.too_many }
@@ -39,6 +57,8 @@ fn find_rooms(house: House, names: Str) -> List<RoomId> {
 // A child only gains ground along a room, so each board and the next have to be coverable in the
 // same one. Nudges make no difference, since there's still a beat on which all the snores meet.
 fn has_way_through(house: House) -> Bool {
+  claim result == house.is_passable()
+
   for floor in 0..floor_count {
     for column in 0..boards_per_room - 1 {
       is_open = Side.all.any(side => {

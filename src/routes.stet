@@ -3,7 +3,7 @@ import ./course { Move, Place, finish_distance }
 import ./house { House, RoomId, room_count }
 import ./race { Race, Route, beats_per_turn }
 import ./rhythm { Beat }
-import ./rules { is_covered }
+import ./rules { destination, is_covered }
 
 const all_moves = [Move.wait, Move.step(:a), Move.step(:b)]
 const all_routes = list_all_routes()
@@ -42,17 +42,39 @@ pub fn exposing_nudges(race: Race) -> List<RoomId> {
     result.has(room) == race.is_exposed_in(race.house.nudged(room))
   }
 
+  // A nudge to somebody who's awake would expose nobody.
+  claim every room in result { not race.house.rooms[room].is_awake }
+
   other = race.child(race.chooser().other())
   if quiet_end(race.house, other.place, other.plan, race.beat) is none { return [] }
 
   var rooms = List<RoomId>()
   for room in 0..room_count {
+    proof nudging_the_awake_is_idle(race.house, room, other.place, other.plan, race.beat)
     if quiet_end(race.house.nudged(room), other.place, other.plan, race.beat) is none {
       rooms.push(room)
     }
   }
 
   rooms
+}
+
+proof fn nudging_the_awake_is_idle(
+  house: House,
+  room: RoomId,
+  from: Place,
+  moves: [Move],
+  beat: Int,
+) {
+  decreases moves.size
+
+  claim if house.rooms[room].is_awake and house.nudged(room) returns nudged {
+    is_covered(nudged, from, moves, beat) == is_covered(house, from, moves, beat)
+  }
+
+  if moves.first() is some(move) {
+    nudging_the_awake_is_idle(house, room, destination(from, move), moves[1..], beat + 1)
+  }
 }
 
 // Where the moves lead, or none if one of them would be heard.
