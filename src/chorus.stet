@@ -1,8 +1,10 @@
-// The proof that a night has a way home if it's passable. A chorus is a beat on which all the
+// The proof that a night has a way home just if it's passable. A chorus is a beat on which all the
 // snores meet. However the sleepers have been nudged, there's one in every common cycle, so a child
 // can wait for one before each step.
-import ./course { Distance, Place, finish_distance }
-import ./house { House, RoomId, Side, combined_snoring, combined_volume, room_count }
+import ./course { Distance, Place, finish_distance, steps_per_floor }
+import ./house {
+  House, RoomId, Side, boards_per_room, combined_snoring, combined_volume, floor_count, room_count,
+}
 import ./rhythm { Beat, common_cycle }
 import ./rules { can_get_home, destination, is_heard }
 
@@ -21,6 +23,39 @@ pub proof fn choruses_lead_home(house: House, from: Place, beat: Beat, until: Be
     the_open_side_gets_nearer(house, from)
     choruses_lead_home(house, onto, chorus + 1, until)
     waiting_is_quiet(house, from, beat, chorus, until)
+  }
+}
+
+// No night is refused that could have been played, however long the child waited.
+pub proof fn an_impassable_night_has_no_way(house: House, beat: Beat, until: Int) {
+  claim house.is_passable() or not can_get_home(house, Place {}, beat, until)
+
+  prove every floor in 0..floor_count {
+    every column in 0..boards_per_room - 1 {
+      house.covers_pair(2 * floor, column)
+        or house.covers_pair(2 * floor + 1, column)
+        or not can_get_home(house, Place {}, beat, until)
+    }
+  } by {
+    nobody_passes(house, steps_per_floor * floor + column + 1, Place {}, beat, until)
+  }
+}
+
+// Where neither side is open, a child who got there quietly gets no further.
+proof fn nobody_passes(house: House, gap: Int, from: Place, beat: Int, until: Int) {
+  decreases until - beat
+
+  claim if gap < finish_distance
+      and not is_open(house, gap, :a)
+      and not is_open(house, gap, :b)
+      and (from.distance < gap or (from.distance == gap and is_coverable(house, gap, from.side))) {
+    not can_get_home(house, from, beat, until)
+  }
+
+  if beat < until {
+    nobody_passes(house, gap, from, beat + 1, until)
+    nobody_passes(house, gap, destination(from, :step(:a)), beat + 1, until)
+    nobody_passes(house, gap, destination(from, :step(:b)), beat + 1, until)
   }
 }
 

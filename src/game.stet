@@ -6,6 +6,7 @@ import ./command { parse_command, spell }
 import ./computer { Level }
 import ./finish { best_finishes }
 import ./hint { hint }
+import ./house { room_count }
 import ./night { keep_awake }
 import ./preview { preview }
 import ./race { Action, Race, Who, beats_between_choices, beats_per_turn, was_heard }
@@ -28,11 +29,18 @@ pub type Game {
 }
   claim @race.house.is_playable()
   claim if @race.ending() is none { awaits_player(@race) }
+  claim every turn in @turns { has_same_awake(turn.before, @race) }
 
   // Play can resume from before any turn.
   claim every turn in @turns {
     turn.before.house.is_playable() and turn.before.ending() is none and awaits_player(turn.before)
   }
+
+spec fn has_same_awake(one: Race, other: Race) -> Bool {
+  every room in 0..room_count {
+    one.house.rooms[room].is_awake == other.house.rooms[room].is_awake
+  }
+}
 
 // Between lines it's the player's choice, and the rest of Pip's turn is covered by the snores.
 spec fn awaits_player(race: Race) -> Bool {
@@ -129,6 +137,9 @@ pub fn Game.respond(edit self, line: Str) -> List<Text> uses nothing {
     @race == before.race and @turns == before.turns and @level == before.level
   }
 
+  // Nobody wakes up or falls asleep during a game.
+  claim has_same_awake(@race, before.race)
+
   // A turn keeps the game as it stood, and going back brings just that game back.
   claim if parse_command(line, before.race.house) returns :act(_) {
     if before.has_ending() { self == before } else { before.is_just_before(@turns.size, self) }
@@ -196,6 +207,8 @@ fn Game.go_back(edit self, turn: Int?) -> List<Text> {
 
 fn Game.play_round(edit self, action: Action) -> List<Text> {
   require not @has_ending()
+
+  claim has_same_awake(@race, old @race)
 
   // Pip never loses ground unless the player nudges.
   claim if action is :creep(_) { @race.rival.place.distance >= old @race.rival.place.distance }
