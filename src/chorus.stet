@@ -85,7 +85,7 @@ spec fn steps_left(house: House, from: Place) -> Int {
 proof fn some_side_is_open(house: House, distance: Distance) {
   require house.is_passable()
 
-  claim is_open(house, distance, :a) or is_open(house, distance, :b) by { cases distance }
+  claim is_open(house, distance, :a) or is_open(house, distance, :b)
 }
 
 proof fn the_open_side_is_quiet(house: House, from: Place, beat: Beat) {
@@ -168,15 +168,9 @@ proof fn a_chorus_is_loudest(house: House, beat: Beat) {
   claim is_chorus(house, next_chorus(house, beat))
 
   the_snores_meet(starts_of(house), beat)
-  prove every room in 0..room_count {
-    rhythm = house.rooms[room].rhythm
-    start_on_cycle(house, rhythm.cycle) == rhythm.start
-  }
 
   prove every room in 0..room_count {
     rhythm = house.rooms[room].rhythm
     rhythm.snore(next_chorus(house, beat)) == rhythm.volume
-  } by {
-    cases house.rooms[room].rhythm.cycle
   }
 }

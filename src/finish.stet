@@ -144,6 +144,8 @@ proof fn the_front_loses_no_time(
   if until > beat {
     no_way_is_lost(house, before, after, :a, beat, until)
     no_way_is_lost(house, before, after, :b, beat, until)
+
+    // Nor does either side of the new front have a way that the old one lacked.
     no_way_is_made_up(house, before, after, :a, beat, until)
     no_way_is_made_up(house, before, after, :b, beat, until)
   }
