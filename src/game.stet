@@ -112,6 +112,11 @@ pub fn Game.new(seed: Int, level: Level, awake: Str? = none) -> Game uses nothin
     succeeds and result.race == Race { house: build_house(seed) }
   }
 
+  // With names, it's the night that they ask for, unless that's refused.
+  claim if awake is some(names) and keep_awake(build_house(seed), names) returns night {
+    succeeds and result.race == Race { house: night }
+  }
+
   usual = build_house(seed)
   house = if awake is some(names) { keep_awake(usual, names) } else { usual }
   Game { race: Race { house }, level }
