@@ -8,6 +8,7 @@ last landing.
     tmp/main                   # a fresh house
     tmp/main 7                 # house 7, which is the same every time
     tmp/main 7 --rival sly     # Pip can be drowsy, bold (the default) or sly
+    tmp/main 7 --awake dad     # a harder night in house 7
 
 ## How to play
 Before each turn you get a chart. This is the top floor of house 7:
@@ -41,6 +42,14 @@ A child's best finish is the first beat on which they could be home, if nobody n
 your lead is Pip's minus yours. Hints, recaps and going back cost no turn. When the race ends, the
 program stays for `recap`, `undo`, `retry N`, `help` or `quit`.
 
+## A harder night
+`--awake dad`, or `--awake mum,uncle`, keeps one or two of a seed's sleepers awake. They never snore
+and can't be nudged, but they still hear you, so in their rooms you need the neighbors' snores. The
+boards and the other rhythms are the house's usual ones.
+
+Some pairs, such as `7 --awake dad,uncle`, would leave no quiet way to the pantry and back. Such a
+night is refused, as a wrong name is, with a line on standard error and exit code 2.
+
 ## What's proved
 The claims are about the race as the program holds it, which after going back is the race that
 remains. They stop before anything is printed.
@@ -54,14 +63,20 @@ remains. They stop before anything is printed.
 - **Snores.** A sleeper snores for the same beats of every cycle. A turn without a nudge changes
   nobody's snores. A nudge delays one sleeper's by exactly a beat, and changes nothing else in the
   house.
+- **Lying awake.** Somebody who's awake adds nothing to any room's snoring, on any beat. Keeping them
+  awake changes no board and no rhythm. Nobody wakes or falls asleep during a game, and one that's
+  given no names starts in the seed's usual house, with everyone asleep. Pip and the hint never
+  choose a nudge to somebody who's awake, and no line is read as one.
 - **The computer.** It only chooses routes that the snores cover, and such a route isn't heard
   unless somebody nudges. So Pip never loses ground in a round in which you don't nudge. It only
   nudges if that has you heard when you wouldn't have been.
 - **Houses.** Every seed's house has six different sleepers on six different cycles. A game reads no
-  clock or chance, so its seed, its rival and your lines decide it.
+  clock or chance, so its seed, its rival, who is awake and your lines decide it.
 - **A way home.** From anywhere in any game, whatever nudges there have been, there are moves that
-  get to the pantry and back unheard within 387 beats, if nobody nudges again. The other child may
-  still get there first. This leaves out the very end of the clock, which counts to 2^56.
+  get to the pantry and back unheard within 387 beats, if nobody nudges again. With somebody awake,
+  the proved limit is 211,680 beats. The other child may still get there first. This leaves out the
+  very end of the clock, which counts to 2^56. Once its names are accepted, a night is only refused
+  if no moves from the start would ever get there and back unheard.
 - **Winning.** Play stops on the beat when somebody is home. That child wins, or it's a tie if both
   are.
 - **Looking ahead.** Moves are rehearsed by the same rules as the race, and the list of nudges that
@@ -87,10 +102,14 @@ remains. They stop before anything is printed.
   the race ended, which aren't printed.
 - The replies after an ending, and that the program stays until `quit` or the end of the input.
 - Reading commands, and that the action that's played is the one that you typed.
-- That the seed and `--rival` reach the game, and the exit codes.
+- That the seed, `--rival` and `--awake` reach the game, the first line, and the exit codes.
+- Reading the names after `--awake`: which are refused, and that it's those sleepers who lie awake.
+- That a game without `--awake` is as it was before that option, which the older tests check.
 - That a seed's house stays the same from one version to the next. A thousand houses are pinned.
 - That the computer gets home if it's left alone, takes a win that nothing can stop, and keeps you
-  from one if it can. The rest of how well each level plays is only checked on examples.
+  from one if it can. With somebody awake, only the first is tested, and not for sly Pip, who on rare
+  nights waits for good (see NOTES.md). The rest of how well each level plays is only checked on
+  examples.
 - The proofs take a few short definitions as given: whose choice a beat is, which distance is home,
   and each level's limits.
 
