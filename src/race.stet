@@ -171,7 +171,12 @@ pub fn Child.rehearse(self, house: House, beat: Beat) -> List<Outcome> {
         == outcome_of(house, child.place, child.plan, beat + outcomes.size, ahead - outcomes.size)
     }
 
+    // Naming the next outcome first spares the prover a long search.
+    spec next = outcome_of(house, child.place, child.plan, beat + outcomes.size, 0)
+    prove next == outcome_of(house, @place, @plan, beat, outcomes.size)
+
     outcomes.push(child.advance(house, beat + outcomes.size))
+    prove outcomes[outcomes.size - 1] == next
   }
 
   outcomes
