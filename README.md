@@ -52,7 +52,8 @@ night is refused, as a wrong name is, with a line on standard error and exit cod
 
 ## What's proved
 The claims are about the race as the program holds it, which after going back is the race that
-remains. They stop before anything is printed.
+remains. They stop before anything is printed. They don't say that a race ever ends, or that Pip or
+a hint makes any progress. Some races go on forever, even if you take every hint (see REVIEWS.md).
 
 - **Being heard.** In a turn of the race, each child's moves are judged one to a beat, by the snores
   as they are after any nudge. A step is heard exactly when its board's creak is louder than the
@@ -73,10 +74,11 @@ remains. They stop before anything is printed.
 - **Houses.** Every seed's house has six different sleepers on six different cycles. A game reads no
   clock or chance, so its seed, its rival, who is awake and your lines decide it.
 - **A way home.** From anywhere in any game, whatever nudges there have been, there are moves that
-  get to the pantry and back unheard within 387 beats, if nobody nudges again. With somebody awake,
-  the proved limit is 211,680 beats. The other child may still get there first. This leaves out the
-  very end of the clock, which counts to 2^56. Once its names are accepted, a night is only refused
-  if no moves from the start would ever get there and back unheard.
+  get to the pantry and back unheard, if nobody nudges again. They take at most 387 beats, or 211,680
+  with somebody awake. The other child may still get there first. This leaves out the very end of
+  the clock, which counts to 2^56.
+- **Refused nights.** If the names after `--awake` are good, the night is only refused when no moves
+  would ever get to the pantry and back unheard.
 - **Winning.** Play stops on the beat when somebody is home. That child wins, or it's a tie if both
   are.
 - **Looking ahead.** Moves are rehearsed by the same rules as the race, and the list of nudges that
@@ -84,8 +86,8 @@ remains. They stop before anything is printed.
   tested. A line that isn't read as a move, a nudge, `undo` or `retry` leaves the race and its list
   of turns as they were. That includes `hint` and `recap`.
 - **Hints.** If you play the action that the hint chooses, you aren't heard on that turn, whatever
-  route Pip takes or, unless it's drowsy, whomever it nudges. That it's the best such action is only
-  tested.
+  route Pip takes and whomever it nudges. Against drowsy Pip, who never nudges, a hint doesn't allow
+  for nudges. That it picks among the safe actions as NOTES.md says is only tested.
 - **Best finishes.** From a given place and beat, the search finds a beat on which quiet moves get
   home, and none get home sooner. Seeing out the child's turn before that is only tested.
 - **Going back.** `undo` and `retry N` bring back the whole game as it stood just before that turn,
@@ -101,15 +103,15 @@ remains. They stop before anything is printed.
   a model works them out from the referee's view. It's only told the moves that Pip had left when
   the race ended, which aren't printed.
 - The replies after an ending, and that the program stays until `quit` or the end of the input.
-- Reading commands, and that the action that's played is the one that you typed.
+- Reading commands, and that a round plays just the action that you typed and the one that Pip chose.
 - That the seed, `--rival` and `--awake` reach the game, the first line, and the exit codes.
 - Reading the names after `--awake`: which are refused, and that it's those sleepers who lie awake.
 - That a game without `--awake` is as it was before that option, which the older tests check.
 - That a seed's house stays the same from one version to the next. A thousand houses are pinned.
 - That the computer gets home if it's left alone, takes a win that nothing can stop, and keeps you
   from one if it can. With somebody awake, only the first is tested, and not for sly Pip, who on rare
-  nights waits for good (see NOTES.md). The rest of how well each level plays is only checked on
-  examples.
+  nights waits for good, even where there's a safe way on (see REVIEWS.md). The rest of how well
+  each level plays is only checked on examples.
 - The proofs take a few short definitions as given: whose choice a beat is, which distance is home,
   and each level's limits.
 
