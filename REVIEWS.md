@@ -43,3 +43,40 @@
   aren't UTF-8, missing values and odd seeds. Odd lines too: capitals, tabs, CR LF, a NUL, numbers
   out of range and no final newline.
 - A closed input, a full output, the program piped into itself, and 20,000 turns with a recap (6 s).
+
+## 2027-01-08, second review, at b2fa332
+
+No new bug. The code hasn't changed, so the bug above is still there, and its four questions stand.
+
+### For the owner to decide
+1. **Should a hint hand Pip the race when a nudge would keep it going?** In house `812`, take the
+   first 17 hints. Pip is then in midstride to the attic, and the hint is `bbbb`, so Pip wins on
+   beat 69. `nudge cook` would have Pip heard. Both leave a lead of -7, and the ticket's rule gives a
+   tie to the route. Taking every hint against bold Pip, this ended 18 of the races in houses 0 to
+   19,999. In none of them did that nudge, followed by more hints, go on to win.
+2. **Should Pip nudge to spoil a winning turn that the player hasn't begun?** Run `7 --rival sly`,
+   and play `bbbb`, `bbba`, `.aaa`, `aaaa`, `aaaa`, `b..b`, `aaaa`, `ab`, `bbaa`, `aaaa`, `abbb`,
+   `aaaa`, `aaaa` and `aaaa`. Pip walks on at beat 54, and `.aaa` then wins. A nudge to Dad on that
+   beat would have left no win on that turn. NOTES.md says that Pip only nudges to have the player
+   heard, so this isn't listed as a bug. But README.md's "keeps you from one if it can" reads as
+   more, and its test leaves such nudges out. It came up 13,282 times in 124,464 races against bold
+   and sly Pip.
+
+### What else was tried, with nothing found
+The large counts come from a separate model. The built program replayed 1,834 of its races, and
+agreed on each one's result and last beat.
+- **Pip at the finish with somebody awake,** which README.md says isn't tested. Every answer was
+  played out at 605,588 late choices, on every level, three quarters of them with somebody awake.
+  Pip never passed up a sure win, nor left one that a route or an exposing nudge would have stopped.
+  No hint passed up a sure win either.
+- **Pip after the player has interfered,** with up to 14 turns of nudges and steps before standing
+  still. Sly Pip got home in all 400,000 such races with nobody awake. Drowsy and bold Pip each got
+  home on all 357,640 nights with somebody awake.
+- **"Exactly as before".** Without `--awake`, 1,834 mixed sessions printed the same bytes as be0660b,
+  from before that option. As many races had the same steps and room charts as 0393ef9, from before
+  hints. All 16 given cases match.
+- **A real terminal, and a pipe fed a line at a time.** Each reply comes before the next read.
+  Ctrl-D, also in the middle of a line, Ctrl-C, an arrow key, pasted lines, a line in two pieces,
+  input that doesn't block, and stopping and resuming the program all behaved.
+- **The slowest night** of seeds 0 to 99,999 is `6749 --awake auntie,cook`, whose best finish is beat
+  182. A whole race there, with its recap, takes 0.03 s.
