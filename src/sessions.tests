@@ -284,3 +284,94 @@ test "Pip nudges a neighbor to expose a step in the room of somebody who's awake
     Your lead fell most on turn 3, by 6.
     """
 }
+
+test "after five nudges that gain no ground, the hints lead on to the end" {
+  typed = ".aaa,nudge auntie,a..a,nudge uncle,nudge mum,.aab,bbba,aaaa,aaaa,aaaa,aaa.,..aa,"
+    + "nudge auntie,nudge auntie,aaaa,a.aa,.a.a,b...,...b,nudge nana,nudge auntie,"
+    + "nudge uncle,....,nudge uncle,....,nudge uncle,....,hint,bb..,...b,b...,recap"
+  expect session(387, :bold, typed) == """
+      You nudge Auntie, whose snores now come a beat later.
+      You nudge Uncle, whose snores now come a beat later.
+      "Burglars!" mumbles Uncle. Pip scurries back to the attic.
+      You nudge Mum, whose snores now come a beat later.
+      You grab a biscuit! Now climb the chart, whose boards turn to face you.
+      You nudge Auntie, whose snores now come a beat later.
+      Pip grabs a biscuit and turns for home.
+      You nudge Auntie, whose snores now come a beat later.
+      You nudge Nana, whose snores now come a beat later.
+      Auntie lifts her eye mask. Pip scurries back to the upper landing.
+      You nudge Auntie, whose snores now come a beat later.
+      You nudge Uncle, whose snores now come a beat later.
+      "Burglars!" mumbles Uncle. Pip scurries back to the upper landing.
+      You nudge Uncle, whose snores now come a beat later.
+      "Burglars!" mumbles Uncle. Pip scurries back to the upper landing.
+      You nudge Uncle, whose snores now come a beat later.
+      "Burglars!" mumbles Uncle. Pip scurries back to the upper landing.
+    Hint: bb.. (best finish: you 116, Pip 116)
+    You tumble into the attic together. It's a tie!
+    What now? (recap, undo, retry N, or quit)
+    Turn  Played         Hint           Best finish
+    0                                   you 63, Pip 63
+    1     .aaa           .aaa           you 63, Pip 63
+    2     nudge auntie   nudge auntie   you 59, Pip 63
+    3     a..a           a..a           you 63, Pip 63
+    4     nudge uncle    nudge uncle    you 64, Pip 71  Pip was heard.
+    5     nudge mum      nudge mum      you 64, Pip 78
+    6     .aab           .aab           you 64, Pip 78
+    7     bbba           bbba           you 64, Pip 78
+    8     aaaa           aaaa           you 64, Pip 78
+    9     aaaa           aaaa           you 64, Pip 78
+    10    aaaa           aaaa           you 64, Pip 78
+    11    aaa.           aaa.           you 64, Pip 78
+    12    ..aa           ..aa           you 64, Pip 78
+    13    nudge auntie   nudge auntie   you 71, Pip 79
+    14    nudge auntie   nudge auntie   you 69, Pip 79
+    15    aaaa           aaaa           you 69, Pip 79
+    16    a.aa           a.aa           you 72, Pip 79
+    17    .a.a           .a.a           you 75, Pip 79
+    18    b...           b...           you 78, Pip 79
+    19    ...b           ...b           you 79, Pip 79
+    20    nudge nana     nudge nana     you 85, Pip 91  Pip was heard.
+    21    nudge auntie   nudge auntie   you 87, Pip 92
+    22    nudge uncle    nudge uncle    you 94, Pip 100  Pip was heard.
+    23    ....           ....           you 95, Pip 100
+    24    nudge uncle    nudge uncle    you 102, Pip 108  Pip was heard.
+    25    ....           ....           you 103, Pip 108
+    26    nudge uncle    nudge uncle    you 110, Pip 116  Pip was heard.
+    27    ....           ....           you 111, Pip 116
+    28    bb..           bb..           you 116, Pip 116
+    29    ...b           ...b           you 116, Pip 116
+    30    b...           b...           you 116, Pip 116
+    Your lead fell most on turn 13, by 6.
+    What now? (recap, undo, retry N, or quit)
+    """
+}
+
+test "nudges count whether or not they were hinted, but not once they're forgotten" {
+  typed = "nudge grandpa,nudge grandpa,nudge grandpa,nudge grandpa,hint,nudge auntie,hint,recap,"
+    + "undo,hint,nudge auntie,nudge auntie,hint"
+  expect session(2, :bold, typed) == """
+      You nudge Grandpa, whose snores now come a beat later.
+      You nudge Grandpa, whose snores now come a beat later.
+      You nudge Grandpa, whose snores now come a beat later.
+      You nudge Grandpa, whose snores now come a beat later.
+    Hint: nudge auntie (best finish: you 69, Pip 63)
+      You nudge Auntie, whose snores now come a beat later.
+      "Is that you, dear?" calls Nana. Pip scurries back to the upper landing.
+    Hint: ...b (best finish: you 75, Pip 63)
+    Turn  Played         Hint           Best finish
+    0                                   you 51, Pip 51
+    1     nudge grandpa  .aaa           you 57, Pip 57
+    2     nudge grandpa  ...a           you 63, Pip 58
+    3     nudge grandpa  aaa.           you 71, Pip 58
+    4     nudge grandpa  nudge cook     you 69, Pip 57
+    5     nudge auntie   nudge auntie   you 69, Pip 63  Pip was heard.
+    Your lead fell most on turn 3, by 8.
+    Back to just before turn 5.
+    Hint: nudge auntie (best finish: you 69, Pip 63)
+      You nudge Auntie, whose snores now come a beat later.
+      "Is that you, dear?" calls Nana. Pip scurries back to the upper landing.
+      You nudge Auntie, whose snores now come a beat later.
+    Hint: aaaa (best finish: you 71, Pip 63)
+    """
+}
