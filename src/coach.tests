@@ -3,8 +3,15 @@ import ./printed_house { PrintedHouse }
 import ./referee { Referee, key_pairs }
 import ./walker { Walker }
 
-// The rows are without their spacing. There's a lead for each.
-pub data Coach { pip_nudges: Bool, rows: List<Text> = [], leads: List<Int> = [] }
+// The rows are without their spacing. There's a lead for each. The player is `reached` steps along,
+// and has nudged `nudges` times since they last gained ground.
+pub data Coach {
+  pip_nudges: Bool,
+  rows: List<Text> = [],
+  leads: List<Int> = [],
+  reached: Int = 0,
+  nudges: Int = 0,
+}
 
 data Option { typed: Text, you: Int, pip: Int }
 
@@ -17,6 +24,9 @@ pub fn Coach.new(referee: Referee, pip_nudges: Bool) -> Coach {
 // The referee has followed the turn, and the gist is what was told of it.
 pub fn Coach.note_turn(edit self, played: Str, hinted: Str, referee: Referee, gist: [Text]) {
   @add_row("{@rows.size} {played} {hinted}", referee, gist.filter_map(line => incident(line)))
+  if played.starts_with("nudge") { @nudges += 1 }
+  if distance(referee.you) > @reached { @nudges = 0 }
+  @reached = distance(referee.you)
 }
 
 fn incident(line: Str) -> Text? {
@@ -55,7 +65,7 @@ pub fn Coach.hint(self, referee: Referee) -> (Text, Text) {
   nudges = asleep.map(room => option(referee, "nudge {room.name.lower_ascii()}"))
   greatest_lead = nudges.map(nudge => nudge.pip - nudge.you).max() else panic("no sleepers")
   is_win = route.you < referee.beat + 4 and route.you < route.pip
-  best = if is_win or greatest_lead <= route.pip - route.you {
+  best = if @nudges >= 5 or is_win or greatest_lead <= route.pip - route.you {
     route
   } else {
     nudges.first_where(nudge => nudge.pip - nudge.you == greatest_lead) else panic("no nudge")

@@ -87,15 +87,22 @@ test "the referee sees each child exposed, each ending, and the hundredth beat" 
   expect replies.contains("You scurry") and replies.contains("Pip scurries")
 }
 
-// Plays the hints, apart from every third turn while the whims last, and returns the last recap.
-fn play_with_coach(seed: Int, level: Level, whims: [Action], awake: Str? = none) -> Text {
+// Plays the hints, apart from a whim every `spacing` turns while they last, and returns the last
+// recap.
+fn play_with_coach(
+  seed: Int,
+  level: Level,
+  whims: [Action],
+  awake: Str? = none,
+  spacing: Int = 3,
+) -> Text {
   var game = Game.new(seed, level, awake), referee = Referee(game.opening())
   var coach = Coach(referee, pip_nudges: level != :drowsy)
   for turn in 0..30 {
     (hinted, hint_line) = coach.hint(referee)
     expect game.respond("hint") == [hint_line, move_prompt]
 
-    line = if turn % 3 == 2 and whims.get(turn / 3) is some(whim) {
+    line = if (turn + 1) % spacing == 0 and whims.get(turn / spacing) is some(whim) {
       typed(whim, game.race)
     } else {
       hinted
@@ -152,6 +159,17 @@ test "with somebody awake, the hints and the recap are still what the charts lea
   rooms: (RoomId, RoomId),
 ) {
   _ = play_with_coach(seed, level, whims, awake_names(seed, rooms))
+}
+
+// The routes between the nudges may wait, cross, gain ground or be heard.
+test "the hints and the recap count the nudges since the player last gained ground" (
+  seed: Int,
+  level: Level,
+  bouts: [(RoomId, RoomId, Action); 5],
+  rooms: (RoomId, RoomId),
+) {
+  whims = bouts.flat_map(((one, other, action)) => [Action.nudge(one), Action.nudge(other), action])
+  _ = play_with_coach(seed, level, whims, awake_names(seed, rooms), spacing: 1)
 }
 
 test "the coach sees every kind of incident" {
