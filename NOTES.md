@@ -24,7 +24,8 @@
 10. Asking for a hint or a recap never changes the race.
 11. Somebody who's awake adds nothing to any room's snoring, on any beat.
 12. Keeping somebody awake changes no board, and nobody else's rhythm.
-13. Without `--awake`, nobody is awake, and a game is just what it was before that option.
+13. Without `--awake`, nobody is awake, and that option makes no difference to the game.
+14. If I play every hint, the race ends.
 
 ## Other rules
 - The second child is always the computer.
@@ -62,12 +63,17 @@
 - That route is the hint if it gets the player home within the turn, and before Pip's best finish.
   Otherwise a nudge that leaves a greater lead is, whether or not it exposes Pip. Of those it's the
   one with the greatest lead, and on a tie the sleeper highest on the chart.
+- A child's turn gains ground if they end it further along the way to the pantry and back than they
+  began it, even if that ground had been lost before. Crossing to the other room gains none.
+- Once the player has nudged five times since their last turn that gained ground, or since the start,
+  the hint is always its route. Every nudge that's played counts, hinted or not.
 - A hint shows both best finishes as they'd be once the player was committed to it.
 - A recap has row 0 for the start, and a row for each turn: what was played, the hint before it,
   both best finishes where play then stopped, and who was heard or nudged by Pip, in the order told.
   If the lead ever fell from one row to the next, it names the greatest fall, the earliest on a tie.
 - `retry N` goes back to just before turn N, and `undo` to just before the last turn. The later
-  turns are forgotten. Anything after `retry` but the number of a turn played changes nothing.
+  turns are forgotten, and count toward nothing. Anything after `retry` but the number of a turn
+  played changes nothing.
 - After an ending, only `recap`, `undo`, `retry`, `help` (or `?`) and `quit` (or `q`) work, and
   going back resumes the race. Any other line, even a blank one, is told that the race is over.
 - `--awake` takes one or two of the house's sleepers, with just a comma between them, in any order

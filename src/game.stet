@@ -6,11 +6,12 @@ import ./command { parse_command, spell }
 import ./computer { Level }
 import ./finish { best_finishes }
 import ./hint { hint }
+import ./history { Turn }
 import ./house { room_count }
 import ./night { keep_awake }
 import ./preview { preview }
 import ./race { Action, Race, Who, beats_between_choices, beats_per_turn, was_heard }
-import ./recap { Turn, recap }
+import ./recap { recap }
 import ./rhythm { Beat }
 import ./rules { can_get_home }
 import ./story
@@ -85,12 +86,12 @@ pub proof fn lying_awake_leaves_a_way_home(game: Game, who: Who) {
 pub proof fn the_hint_is_never_heard(game: Game, answer: Action) {
   require not game.has_ending(), game.level.nudges or answer is :creep(_)
 
-  claim if hint(game.race, game.level) returns action
+  claim if hint(game.turns, game.race, game.level) returns action
       and game.race.events_of(action) returns events {
     not was_heard(events, :player)
   }
 
-  claim if hint(game.race, game.level) returns action
+  claim if hint(game.turns, game.race, game.level) returns action
       and game.race.after(action) returns halfway
       and halfway.ending() is none
       and halfway.events_of(answer) returns events {
@@ -194,7 +195,7 @@ fn Game.prompt(self) -> Text {
 fn help_lines() -> List<Text> { help.lines().map(line => "{line}") }
 
 fn Game.hint_line(self) -> Text {
-  action = hint(@race, @level)
+  action = hint(@turns, @race, @level)
   finishes = story.tell_finishes(best_finishes(@race.after(action)))
   "Hint: {spell(action, @race.house)} (best finish: {finishes})"
 }

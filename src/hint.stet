@@ -2,18 +2,25 @@
 import ./command { spell }
 import ./computer { Level }
 import ./finish { best_finish, best_finishes }
+import ./history { Turn, has_nudged_in_vain }
 import ./house { RoomId, room_count }
 import ./race { Action, Race, Route }
 import ./routes { QuietRoute, exposing_nudges, quiet_routes }
 import ./rules { is_covered }
 
-pub fn hint(race: Race, level: Level) -> Action {
+// Without a limit, a nudge that keeps the lead could be hinted again and again, and nobody get
+// home.
+const max_vain_nudges = 5
+
+// The race is as it stands after those turns.
+pub fn hint(turns: [Turn], race: Race, level: Level) -> Action {
   claim if result is :creep(route) { is_safe(race, route, level) }
   claim if result is :nudge(room) { not race.house.rooms[room].is_awake }
 
   best = best_safe_route(race, level)
   var choice = Action.creep(best.route), lead = lead_after(race, choice)
   if best.end.is_home() and lead > 0 { return choice }
+  if has_nudged_in_vain(turns, race, max_vain_nudges) { return choice }
 
   // The rooms are numbered down the chart, so a tie stays with the route or the higher sleeper.
   for room in 0..room_count {

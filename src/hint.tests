@@ -5,7 +5,7 @@ import ./race { Child }
 
 const forward = Move.step(:a)
 
-fn hinted(race: Race, level: Level) -> Text { spell(hint(race, level), race.house) }
+fn hinted(race: Race, level: Level) -> Text { spell(hint([], race, level), race.house) }
 
 test "of routes that are as good, it takes the fewest steps, and then dictionary order" {
   expect hinted(Race { house: silent_house(0) }, :bold) == "aaaa"
@@ -47,7 +47,7 @@ fn near_the_attic(player_at: Int, rival_at: Int) -> Race {
 test "a route that wins comes before a nudge with a greater lead" {
   race = near_the_attic(player_at: 40, rival_at: 39)
   expect hinted(race, :bold) == "aa.."
-  expect lead_after(race, :nudge(0)) > lead_after(race, hint(race, :bold))
+  expect lead_after(race, :nudge(0)) > lead_after(race, hint([], race, :bold))
 }
 
 test "a route that only ties doesn't" {
@@ -85,7 +85,7 @@ test "a player who takes the hint isn't heard, whatever Pip does" (
   var race = Race { house: build_house(seed), beat: 4 * Int(turn), player: Child { place }, rival }
   if race.ending() is not none { return }
 
-  first_half = race.play(hint(race, level))
+  first_half = race.play(hint([], race, level))
   for answer in answers(level) {
     var next = copy race, events = copy first_half
     if next.ending() is none { events += next.play(answer) }

@@ -4,11 +4,9 @@ import ./command { spell }
 import ./computer { Level }
 import ./finish { Finishes, best_finishes }
 import ./hint { hint }
+import ./history { Turn }
 import ./race { Action, Race, Who }
 import ./story { tell_finishes }
-
-// One of the player's turns. Pip has no answer if the race was over by halfway.
-pub data Turn { before: Race, action: Action, answer: Action? }
 
 // The race is as it stands after those turns.
 pub fn recap(turns: [Turn], race: Race, level: Level) -> List<Text> {
@@ -20,8 +18,8 @@ pub fn recap(turns: [Turn], race: Race, level: Level) -> List<Text> {
 
   for at, turn in turns {
     played = spell(turn.action, race.house)
-    hinted = spell(hint(turn.before, level), race.house)
-    outcome = "{tell_finishes(finishes[at + 1])}  {turn.incidents().join(" ")}".trim_end()
+    hinted = spell(hint(turns[..at], turn.before, level), race.house)
+    outcome = "{tell_finishes(finishes[at + 1])}  {turn_incidents(turn).join(" ")}".trim_end()
     lines.push(row("{at + 1}", played, hinted, outcome))
   }
 
@@ -34,10 +32,10 @@ fn row(number: Str, played: Str, hinted: Str, outcome: Str) -> Text {
 }
 
 // Plays the turn again, to find what was told of it.
-fn Turn.incidents(self) -> List<Text> {
-  first_half = incidents_of(@before, @action)
-  answer = @answer else return first_half
-  first_half + incidents_of(@before.after(@action), answer)
+fn turn_incidents(turn: Turn) -> List<Text> {
+  first_half = incidents_of(turn.before, turn.action)
+  answer = turn.answer else return first_half
+  first_half + incidents_of(turn.before.after(turn.action), answer)
 }
 
 fn incidents_of(race: Race, action: Action) -> List<Text> {

@@ -22,16 +22,16 @@ test "a turn's incidents are in the order that they were told" {
   child = Child { place: Place { distance: 2 } }
   before = Race { house: grandpas_house(4), beat: 4, player: child, rival: child }
   ambush = Turn { before, action: :creep([:wait, :wait, forward, forward]), answer: :nudge(0) }
-  expect ambush.incidents() == ["Pip nudged Grandpa.", "You were heard."]
+  expect turn_incidents(ambush) == ["Pip nudged Grandpa.", "You were heard."]
 
   blunder = Turn { before, action: :creep([forward; 4]), answer: :nudge(1) }
-  expect blunder.incidents() == ["You were heard.", "Pip nudged Nana."]
+  expect turn_incidents(blunder) == ["You were heard.", "Pip nudged Nana."]
 }
 
 test "the player's own nudge isn't an incident, but Pip's being heard is" {
   rival = Child { place: Place { distance: 2 }, plan: [forward; 2] }
   before = Race { house: grandpas_house(4), beat: 16, rival }
-  expect Turn { before, action: :nudge(0), answer: none }.incidents() == ["Pip was heard."]
+  expect turn_incidents(Turn { before, action: :nudge(0), answer: none }) == ["Pip was heard."]
 }
 
 test "long finishes are still set apart from the incidents" {
