@@ -215,6 +215,15 @@ test "sly Pip risks a nudge when the careful route is sure to lose" {
   expect last_reply(9, :sly, lines).last_items(2) == [story.tell_ending(:tie), ending_prompt]
 }
 
+test "sly Pip steps on boldly after six turns that gain no ground" {
+  var game = Game.new(1721, :sly, "dad,uncle"), lines = List<Text>()
+  for _ in 0..26 { lines += game.respond(".") }
+  steps = lines.filter(line => line.starts_with("Beat ") and not line.ends_with("Pip: still"))
+  beats = steps.filter_map(line => line.words().get(1)?.to_int())
+  expect beats.first_where(beat => beat > 54) == 82 and beats.last() == 102
+  expect game.race.ending() == :won_by(:rival)
+}
+
 test "a hint gives an action and both best finishes, and allows for Pip's level" {
   expect last_reply(7, :bold, "hint") == ["Hint: bbbb (best finish: you 47, Pip 54)", move_prompt]
   expect last_reply(4, :drowsy, "hint") == ["Hint: aa.a (best finish: you 50, Pip 50)", move_prompt]

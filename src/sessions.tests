@@ -375,3 +375,39 @@ test "nudges count whether or not they were hinted, but not once they're forgott
     Hint: aaaa (best finish: you 71, Pip 63)
     """
 }
+
+test "sly Pip gets past cover that could always be nudged away, after some turns are forgotten" {
+  typed = ".,.,.,.,.,.,.,.,.,retry 6,.,.,.,.,.,.,.,.,.,.,.,.,.,.,.,.,.,recap"
+  expect session(2480, :sly, typed, awake: "cook") == """
+    Back to just before turn 6.
+      Pip grabs a biscuit and turns for home.
+    From the attic comes a small, smug crunch. Pip wins!
+    What now? (recap, undo, retry N, or quit)
+    Turn  Played         Hint           Best finish
+    0                                   you 56, Pip 56
+    1     ....           aa..           you 56, Pip 56
+    2     ....           aaa.           you 68, Pip 56
+    3     ....           aa..           you 68, Pip 68
+    4     ....           aa..           you 68, Pip 68
+    5     ....           aaa.           you 80, Pip 68
+    6     ....           nudge nana     you 80, Pip 80
+    7     ....           aa..           you 80, Pip 80
+    8     ....           aaa.           you 86, Pip 80
+    9     ....           aa..           you 92, Pip 80
+    10    ....           nudge nana     you 92, Pip 80
+    11    ....           aaa.           you 104, Pip 86
+    12    ....           nudge dad      you 104, Pip 86
+    13    ....           nudge dad      you 104, Pip 86
+    14    ....           aaa.           you 110, Pip 86
+    15    ....           aa..           you 116, Pip 86
+    16    ....           nudge dad      you 116, Pip 86
+    17    ....           aaa.           you 128, Pip 86
+    18    ....           nudge nana     you 134, Pip 86
+    19    ....           nudge auntie   you 134, Pip 86
+    20    ....           nudge nana     you 134, Pip 86
+    21    ....           aa..           you 146, Pip 86
+    22    ....           nudge rover    you 146, Pip 86
+    Your lead fell most on turn 2, by 12.
+    What now? (recap, undo, retry N, or quit)
+    """
+}
