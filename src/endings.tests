@@ -1,8 +1,10 @@
 // Races come to an end. These tests know a game only by the lines that go in and come out.
 import ./builder { build_house }
+import ./command { spell }
 import ./computer { Level }
 import ./game { Game }
 import ./house { room_count }
+import ./race { Action }
 
 // Of millions of races that were tried, the longest took about a hundred turns.
 const turns_to_spare = 300
@@ -47,4 +49,33 @@ test "the hints end the race on every night of the first houses" {
 
 test "the hints end the race in houses where they can have Pip heard again and again" {
   expect_hints_to_end(each(98, 387), each(:bold, :sly))
+}
+
+fn expect_waiting_to_end(seed: Int, level: Level, opening: [Action]) {
+  var games = every_night(seed, level)
+  house = build_house(seed)
+  for edit game in games {
+    for action in opening { _ = game.respond(spell(action, house)) }
+    for _ in 0..turns_to_spare {
+      if game.has_ending() { break }
+      _ = game.respond(".")
+    }
+
+    if not game.has_ending() { panic("no ending in {game.title(seed)}") }
+  }
+}
+
+test "whatever has been played, the race ends once the player keeps still" (
+  seed: Int,
+  level: Level,
+  opening: List<Action>,
+) {
+  expect_waiting_to_end(seed, level, opening)
+}
+
+// About one night in a thousand has a board where all of Pip's cover could be nudged away, which is
+// too few for generated houses to meet. A search of the seeds found these.
+test "Pip gets home on every night of the houses with the least cover" {
+  seed = each(125, 351, 650, 1189, 1450, 1455, 1580, 1615, 1649, 1721, 2238, 2480)
+  expect_waiting_to_end(seed, each(Level.all), [])
 }

@@ -224,6 +224,29 @@ test "sly Pip steps on boldly after six turns that gain no ground" {
   expect game.race.ending() == :won_by(:rival)
 }
 
+// Pip is held up on each of these nights. The player nudges or moves once in five turns, which may
+// set Pip back or draw a nudge.
+test "Pip only plays at another level when it's sly, and its last six turns gained no ground" (
+  whims: [Action; 6],
+) {
+  (seed, awake) = each((1721, "dad,uncle"), (2480, "cook"), (125, "mum,cook"))
+  level = each(Level.all)
+  var game = Game.new(seed, level, awake), starts = List<Int>()
+  for turn in 0..30 {
+    action = if turn % 5 == 4 { whims[turn / 5] } else { Action.creep([Move.wait; 4]) }
+    if action is :nudge(room) and game.race.house.rooms[room].is_awake { continue }
+    halfway = game.race.after(action)
+    if game.has_ending() or halfway.ending() is not none { break }
+
+    // Each of Pip's turns ends where the next starts.
+    starts.push(halfway.rival.place.distance)
+    is_stalled = starts.size >= 7 and starts.last_items(7).reversed().is_sorted()
+    _ = game.respond(typed(action, game.race))
+    expect game.turns.last()?.answer
+      == computer.choose(halfway, if level is :sly and is_stalled { :bold } else { level })
+  }
+}
+
 test "a hint gives an action and both best finishes, and allows for Pip's level" {
   expect last_reply(7, :bold, "hint") == ["Hint: bbbb (best finish: you 47, Pip 54)", move_prompt]
   expect last_reply(4, :drowsy, "hint") == ["Hint: aa.a (best finish: you 50, Pip 50)", move_prompt]
