@@ -1,13 +1,13 @@
 # Notes
 
 ## Open questions
-- **Should a night with no quiet way through be refused?** It is, as `7 --awake dad,uncle` is, since
-  rule 7 has to hold on every night. That's about a fifth of the pairs, and no single name. The
-  ticket's examples don't include it. The alternative is a race that nobody can finish.
-- **Should sly Pip take a risk when there's no other way on?** It doesn't, since the ticket leaves
-  its play as it is. On about one night in a thousand, such as `125 --awake mum,cook`, its only cover
-  could always be nudged away, so it waits until a nudge changes that. A hint takes no such risk
-  either. The alternative is for Pip to play boldly once waiting can't help.
+- **Should Pip give up nudging a player who keeps walking into its nudges?** It doesn't, since the
+  ticket leaves bold Pip's play as it is. So on a few nights a player who never nudges can still keep
+  a race going, by being heard again and again. In `6 --awake nana,auntie`, play `bbbb`, `aa.a`,
+  `abbb`, `aa`, `bb`, `aaaa`, `bb`, `aa` and `...a`, and then `aaa` and `...b` by turns. Pip spends
+  on a nudge every turn in which it could gain ground. Rule 15 is read as being about a player who
+  keeps still, which ends that race, as taking the hints does. To cover every player, Pip would need
+  a limit on its nudges, like the hint's.
 
 ## Rules that must always hold
 1. My step is heard exactly when its creak is louder than the combined snoring in that room on that
@@ -26,6 +26,8 @@
 12. Keeping somebody awake changes no board, and nobody else's rhythm.
 13. Without `--awake`, nobody is awake, and that option makes no difference to the game.
 14. If I play every hint, the race ends.
+15. Once I stop nudging, the race ends even if I never move, at every level and on every night that's
+    played. See the open question for a player who keeps being heard.
 
 ## Other rules
 - The second child is always the computer.
@@ -67,6 +69,8 @@
   began it, even if that ground had been lost before. Crossing to the other room gains none.
 - Once the player has nudged five times since their last turn that gained ground, or since the start,
   the hint is always its route. Every nudge that's played counts, hinted or not.
+- Whenever Pip has had at least six turns, and none of the last six gained ground, sly Pip chooses
+  just as bold Pip would. Beats 0 and 1 aren't a turn.
 - A hint shows both best finishes as they'd be once the player was committed to it.
 - A recap has row 0 for the start, and a row for each turn: what was played, the hint before it,
   both best finishes where play then stopped, and who was heard or nudged by Pip, in the order told.

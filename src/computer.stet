@@ -1,6 +1,7 @@
 // How the computer chooses. It knows what the player knows: the house, the moves that the other
 // child has committed to, and the snores up to the end of the forecast.
 import ./course { finish_distance }
+import ./history { Turn, has_pip_stalled }
 import ./race { Action, Race, Route, Who, beats_between_choices, beats_per_turn, forecast_beats }
 import ./rhythm { Beat }
 import ./routes { exposing_nudges, furthest_reach, quiet_routes }
@@ -8,6 +9,9 @@ import ./rules { is_covered }
 
 // This is more than any lead in steps.
 const winning_lead = 1000
+
+// On some nights a wary child would wait for good, since all of its cover could be nudged away.
+const max_wary_wait_turns = 6
 
 pub table Level | max_steps: Int     | nudges: Bool | is_wary: Bool {
   drowsy        | beats_per_turn - 1 | false        | false
@@ -17,6 +21,11 @@ pub table Level | max_steps: Int     | nudges: Bool | is_wary: Bool {
 
 // What an action settles by the end of the other child's next turn, from worst to best.
 type Outlook = sure_loss | open | sure_win
+
+// The level that Pip plays its next turn at, having answered those turns.
+pub fn Level.after(self, turns: [Turn], race: Race) -> Level {
+  if self is :sly and has_pip_stalled(turns, race, max_wary_wait_turns) { :bold } else { self }
+}
 
 pub fn choose(race: Race, level: Level) -> Action {
   // The computer never chooses a route that it knows will be heard.

@@ -89,7 +89,7 @@ test "when drowsy or bold, it also gets home with somebody awake" (
 
 // Mum's first board is only covered on the last two beats of Pip's turns, where a nudge to Auntie
 // or Rover would expose the step.
-test "when sly, it waits for good if its only cover could always be nudged away" {
+test "for as long as it plays as sly, it waits if its only cover could always be nudged away" {
   house = keep_awake(build_house(125), "mum,cook")
   expect left_alone(house, :sly, until: 1000).rival.place.distance == 33
   expect left_alone(house.nudged(4).nudged(4), :sly, until: 1000).ending() == :won_by(:rival)

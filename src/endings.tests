@@ -79,3 +79,22 @@ test "Pip gets home on every night of the houses with the least cover" {
   seed = each(125, 351, 650, 1189, 1450, 1455, 1580, 1615, 1649, 1721, 2238, 2480)
   expect_waiting_to_end(seed, each(Level.all), [])
 }
+
+// See the open question in NOTES.md.
+test "a player who keeps walking into Pip's nudges holds up the race only until they stop" {
+  var game = Game.new(6, each(:bold, :sly), "nana,auntie")
+  for line in "bbbb aa.a abbb aa bb aaaa bb aa ...a".words() { _ = game.respond(line) }
+  for _ in 0..50 {
+    _ = game.respond("aaa")
+    expect game.respond("...b").any(line => line.contains("You scurry"))
+  }
+
+  takes_hints = each(false, true)
+  for _ in 0..turns_to_spare {
+    if game.has_ending() { break }
+    line = if takes_hints { game.hinted() } else { "." }
+    _ = game.respond(line)
+  }
+
+  expect game.has_ending()
+}

@@ -225,7 +225,12 @@ fn Game.play_round(edit self, action: Action) -> List<Text> {
 
   before = copy @race
   var lines = play(edit @race, action)
-  answer = if @race.ending() is none { computer.choose(@race, @level) } else { none }
+  answer = if @race.ending() is none {
+    computer.choose(@race, @level.after(@turns, @race))
+  } else {
+    none
+  }
+
   if answer is some(pips_action) { lines += play(edit @race, pips_action) }
   @turns.push(Turn { before, action, answer })
   lines + @situation()

@@ -19,3 +19,18 @@ pub fn has_nudged_in_vain(turns: [Turn], race: Race, times: Int) -> Bool {
 
   false
 }
+
+// Whether Pip has had this many turns, and none of the last so many gained ground. Pip has answered
+// each of those turns, and is about to answer the next in this race.
+pub fn has_pip_stalled(turns: [Turn], race: Race, count: Int) -> Bool {
+  if turns.size < count { return false }
+
+  var ended_at = race.rival.place.distance
+  for turn in reverse turns.last_items(count) {
+    began_at = turn.before.after(turn.action).rival.place.distance
+    if ended_at > began_at { return false }
+    ended_at = began_at
+  }
+
+  true
+}
