@@ -411,3 +411,61 @@ test "sly Pip gets past cover that could always be nudged away, after some turns
     What now? (recap, undo, retry N, or quit)
     """
 }
+
+test "the hint is a nudge when Pip's steps would otherwise win" {
+  typed = "nudge cook,bbb.,...b,bbba,nudge grandpa,nudge nana,aa..,.aaa,..aa,a...,aa..,.aaa,"
+    + "aaaa,...a,a.ab,nudge cook,bbbb,hint,nudge cook,recap"
+  expect session(812, :bold, typed) == """
+      You nudge Cook, whose snores now come a beat later.
+      You nudge Grandpa, whose snores now come a beat later.
+      You nudge Nana, whose snores now come a beat later.
+      Pip grabs a biscuit and turns for home.
+      You grab a biscuit! Now climb the chart, whose boards turn to face you.
+      You nudge Cook, whose snores now come a beat later.
+      "Mice again!" growls Cook. Pip scurries back to the upper landing.
+    Hint: nudge cook (best finish: you 84, Pip 77)
+      You nudge Cook, whose snores now come a beat later.
+      "Mice again!" growls Cook. Pip scurries back to the upper landing.
+    Turn  Played         Hint           Best finish
+    0                                   you 55, Pip 55
+    1     nudge cook     nudge cook     you 61, Pip 61
+    2     bbb.           bbb.           you 61, Pip 61
+    3     ...b           ...b           you 61, Pip 61
+    4     bbba           bbba           you 61, Pip 61
+    5     nudge grandpa  nudge grandpa  you 61, Pip 61
+    6     nudge nana     nudge nana     you 69, Pip 68
+    7     aa..           aa..           you 69, Pip 68
+    8     .aaa           .aaa           you 69, Pip 68
+    9     ..aa           ..aa           you 69, Pip 68
+    10    a...           a...           you 69, Pip 68
+    11    aa..           aa..           you 69, Pip 68
+    12    .aaa           .aaa           you 75, Pip 68
+    13    aaaa           aaaa           you 75, Pip 68
+    14    ...a           ...a           you 75, Pip 68
+    15    a.ab           a.ab           you 76, Pip 68
+    16    nudge cook     nudge cook     you 76, Pip 69  Pip was heard.
+    17    bbbb           bbbb           you 76, Pip 69
+    18    nudge cook     nudge cook     you 84, Pip 77  Pip was heard.
+    Your lead fell most on turn 12, by 6.
+    """
+}
+
+test "after five nudges that gain no ground, the hint is its route even so" {
+  typed = "..aa,nudge auntie,.aaa,..aa,aaa.,....,aa.b,bbb.,nudge nana,...b,nudge dad,aaaa,"
+    + "nudge auntie,nudge mum,nudge auntie,nudge mum,nudge mum,....,....,....,hint,..bb"
+  expect session(872, :bold, typed, awake: "cook,rover") == """
+      You nudge Auntie, whose snores now come a beat later.
+      You nudge Nana, whose snores now come a beat later.
+      "Mice again!" growls Cook. Pip scurries back to the lower landing.
+      You nudge Dad, whose snores now come a beat later.
+      Pip grabs a biscuit and turns for home.
+      You nudge Auntie, whose snores now come a beat later.
+      You nudge Mum, whose snores now come a beat later.
+      You nudge Auntie, whose snores now come a beat later.
+      You nudge Mum, whose snores now come a beat later.
+      You nudge Mum, whose snores now come a beat later.
+    Hint: ..bb (best finish: you 116, Pip 81)
+    From the attic comes a small, smug crunch. Pip wins!
+    What now? (recap, undo, retry N, or quit)
+    """
+}
