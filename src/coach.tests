@@ -63,16 +63,22 @@ pub fn Coach.hint(self, referee: Referee) -> (Text, Text) {
   route = @best_route(referee)
   asleep = referee.house.rooms.filter(room => not room.is_awake())
   nudges = asleep.map(room => option(referee, "nudge {room.name.lower_ascii()}"))
-  greatest_lead = nudges.map(nudge => nudge.pip - nudge.you).max() else panic("no sleepers")
+  rescues = nudges.filter(nudge => route.is_lost(referee) and not nudge.is_lost(referee))
+  strongest = strongest_of(if rescues.is_empty() { nudges } else { rescues })
+  is_better = not rescues.is_empty() or strongest.pip - strongest.you > route.pip - route.you
   is_win = route.you < referee.beat + 4 and route.you < route.pip
-  best = if @nudges >= 5 or is_win or greatest_lead <= route.pip - route.you {
-    route
-  } else {
-    nudges.first_where(nudge => nudge.pip - nudge.you == greatest_lead) else panic("no nudge")
-  }
-
+  best = if @nudges >= 5 or is_win or not is_better { route } else { strongest }
   (best.typed, "Hint: {best.typed} (best finish: you {best.you}, Pip {best.pip})")
 }
+
+// The nudges are in the chart's order.
+fn strongest_of(nudges: [Option]) -> Option {
+  greatest_lead = nudges.map(nudge => nudge.pip - nudge.you).max() else panic("no sleepers")
+  nudges.first_where(nudge => nudge.pip - nudge.you == greatest_lead) else panic("no nudge")
+}
+
+// Whether the two moves that Pip has left would win the race.
+fn Option.is_lost(self, referee: Referee) -> Bool { @pip < referee.beat + 2 and @pip < @you }
 
 fn Coach.best_route(self, referee: Referee) -> Option {
   var ranked = List<(Int, Int, Int, Text)>()

@@ -17,6 +17,16 @@ pub fn hint(turns: [Turn], race: Race, level: Level) -> Action {
   claim if result is :creep(route) { is_safe(race, route, level) }
   claim if result is :nudge(room) { not race.house.rooms[room].is_awake }
 
+  // While it may still nudge, it only leaves Pip's committed steps to win if no nudge stops them.
+  claim every room: RoomId {
+    if race.chooser() is :player
+        and not race.house.rooms[room].is_awake
+        and not has_nudged_in_vain(turns, race, max_vain_nudges)
+        and race.after(result).ending() == :won_by(:rival) {
+      race.after(:nudge(room)).ending() == :won_by(:rival)
+    }
+  }
+
   best = best_safe_route(race, level)
   var choice = Action.creep(best.route), lead = lead_after(race, choice)
   if best.end.is_home() and lead > 0 { return choice }

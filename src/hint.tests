@@ -1,6 +1,7 @@
 import ./builder { build_house }
 import ./course { Move, Place }
 import ./fixtures { grandpas_house, silent_house }
+import ./house { Side }
 import ./race { Child }
 
 const forward = Move.step(:a)
@@ -90,5 +91,28 @@ test "a player who takes the hint isn't heard, whatever Pip does" (
     var next = copy race, events = copy first_half
     if next.ending() is none { events += next.play(answer) }
     expect not events.any(event => event.who == :player and event.outcome is :heard(_))
+  }
+}
+
+// Pip is two steps from home, and committed to both. The player may be anywhere.
+test "the hint stops Pip's winning steps if it can, by the first nudge with the greatest lead" (
+  seed: Int,
+  level: Level,
+  side: Side,
+  place: Place,
+) {
+  rival = Child { place: Place { distance: 40, side }, plan: [Move.step(side); 2] }
+  for turn in 0..20 {
+    race = Race { house: build_house(seed), beat: 4 * turn, player: Child { place }, rival }
+    if race.ending() is not none { return }
+
+    route = Action.creep(best_safe_route(race, level).route)
+    if race.after(route).ending() != :won_by(:rival) { continue }
+
+    nudges = List.filled_by(room_count, room => Action.nudge(room))
+    stoppers = nudges.filter(nudge => race.after(nudge).ending() is none)
+    if stoppers.sorted_by(nudge => -lead_after(race, nudge)).first() is some(best) {
+      expect hint([], race, level) == best
+    }
   }
 }
