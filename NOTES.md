@@ -65,10 +65,12 @@
 - That route is the hint if it gets the player home within the turn, and before Pip's best finish.
   Otherwise a nudge that leaves a greater lead is, whether or not it exposes Pip. Of those it's the
   one with the greatest lead, and on a tie the sleeper highest on the chart.
+- But if Pip's committed steps would win against that route, and some nudges would stop them, the
+  hint is one of those nudges, picked in the same way, even if the route would leave a greater lead.
 - A child's turn gains ground if they end it further along the way to the pantry and back than they
   began it, even if that ground had been lost before. Crossing to the other room gains none.
 - Once the player has nudged five times since their last turn that gained ground, or since the start,
-  the hint is always its route. Every nudge that's played counts, hinted or not.
+  the hint is always its route, even if Pip then wins. Every nudge that's played counts, hinted or not.
 - Whenever Pip has had at least six turns, and none of the last six gained ground, sly Pip chooses
   just as bold Pip would. Beats 0 and 1 aren't a turn.
 - A hint shows both best finishes as they'd be once the player was committed to it.

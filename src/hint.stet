@@ -28,21 +28,27 @@ pub fn hint(turns: [Turn], race: Race, level: Level) -> Action {
   }
 
   best = best_safe_route(race, level)
-  var choice = Action.creep(best.route), lead = lead_after(race, choice)
-  if best.end.is_home() and lead > 0 { return choice }
+  var choice = Action.creep(best.route)
+  if best.end.is_home() and lead_after(race, choice) > 0 { return choice }
   if has_nudged_in_vain(turns, race, max_vain_nudges) { return choice }
 
   // The rooms are numbered down the chart, so a tie stays with the route or the higher sleeper.
+  var greatest = worth(race, choice)
   for room in 0..room_count {
     if race.house.rooms[room].is_awake { continue }
-    nudged_lead = lead_after(race, :nudge(room))
-    if nudged_lead > lead {
+    nudge_worth = worth(race, :nudge(room))
+    if nudge_worth > greatest {
       choice = :nudge(room)
-      lead = nudged_lead
+      greatest = nudge_worth
     }
   }
 
   choice
+}
+
+// No lead makes up for a race that's lost, so stopping Pip's winning steps comes first.
+fn worth(race: Race, action: Action) -> (Bool, Int) {
+  (race.after(action).ending() != :won_by(:rival), lead_after(race, action))
 }
 
 fn best_safe_route(race: Race, level: Level) -> QuietRoute {
