@@ -79,7 +79,7 @@ test "the first line says who is awake, in the chart's order" with scenarios {
     ("7 --rival sly --awake MUM,uncle", "sly Pip in house 7, with Uncle and Mum awake"),
     ("--awake grandpa 12 --rival drowsy", "drowsy Pip in house 12, with Grandpa awake"),
     ("0 --awake cook,uncle", "bold Pip in house 0, with Cook and Uncle awake"),
-    ("7 --awake mum --awake dad", "bold Pip in house 7, with Dad awake"),
+    ("--awake dad 7", "bold Pip in house 7, with Dad awake"),
   )
 
   with_tool(() => {
@@ -106,6 +106,17 @@ test "a night that can't be played gets one line of why, and exits with 2" with 
     expect refused.exit_code == 2 and refused.stdout == ""
     expect refused.stderr == "snores: --awake {why}\n"
   })
+}
+
+fn expect_form_shown(arguments: Str) {
+  refused = run_command(arguments, input: "hint\n")
+  expect refused.exit_code == 2 and refused.stdout == "" and refused.stderr.count("\n") == 1
+  expect refused.stderr.contains("--awake") and refused.stderr.contains("mum,uncle")
+}
+
+test "names that are apart, or a second --awake, are shown how to be written" with scenarios {
+  arguments = each("7 --awake dad, mum", "7 --awake dad mum", "7 --awake dad --awake mum")
+  with_tool(() => expect_form_shown(arguments))
 }
 
 test "a reader that goes away ends the tool with 141" with scenarios {
