@@ -119,6 +119,63 @@ test "names that are apart, or a second --awake, are shown how to be written" wi
   with_tool(() => expect_form_shown(arguments))
 }
 
+// Parts of a command line for house 7, where either name can be kept awake.
+table Part   | typed: Str {
+  seed       | "7"
+  rival      | "--rival sly"
+  awake      | "--awake mum"
+  joined     | "--awake=uncle"
+  spare_name | "uncle"
+}
+
+test "a game starts with just the names typed awake, or the line is refused" with scenarios {
+  parts = List.filled_by(each(1..=4), _ => each(Part.all))
+  lists = parts.count(part => part is :awake | :joined)
+  seeds = parts.count(part => part is :seed)
+  if lists == 0 { return }
+
+  arguments = parts.map(part => part.typed).join(" ")
+  with_tool(() => {
+    if lists > 1 or seeds > 1 or parts.has(:spare_name) { return expect_form_shown(arguments) }
+
+    run = run_command(arguments)
+    if seeds == 0 {
+      expect run.exit_code == 2 and run.stderr.contains("--awake needs a seed")
+    } else {
+      name = if parts.has(:awake) { "Mum" } else { "Uncle" }
+      expect run.exit_code == 0 and run.stdout.lines()[0].ends_with("house 7, with {name} awake")
+    }
+  })
+}
+
+test "an --awake with no names counts as one, and so does a word that can't be a seed"
+    with scenarios {
+  arguments = each(
+    "7 --awake dad --awake",
+    "7 --awake --awake dad",
+    "7 --awake dad -- mum",
+    "7 --awake dad -- --awake",
+    "--awake dad 1.5",
+    "--awake dad 99999999999999999999",
+  )
+
+  with_tool(() => expect_form_shown(arguments))
+}
+
+test "other mistakes keep their own messages" with scenarios {
+  (arguments, why) = each(
+    ("7 mum", "too many arguments for [SEED]: expected at most 1"),
+    ("7 -- --awake dad", "too many arguments for [SEED]: expected at most 1"),
+    ("mum", "SEED has to be an integer"),
+    ("7 --awake dad --rivl sly", "unknown option --rivl. Did you mean --rival?"),
+    ("7 --awake dad --rival rude", "--rival has to be one of drowsy, bold, sly"),
+  )
+
+  with_tool(() => {
+    expect run_command(arguments).stderr == "snores: {why} (see --help)\n"
+  })
+}
+
 test "a reader that goes away ends the tool with 141" with scenarios {
   with_tool(() => {
     process = start_command("7")
