@@ -83,7 +83,10 @@
 - After an ending, only `recap`, `undo`, `retry`, `help` (or `?`) and `quit` (or `q`) work, and
   going back resumes the race. Any other line, even a blank one, is told that the race is over.
 - `--awake` takes one or two of the house's sleepers, with just a comma between them, in any order
-  and capitals. It needs a seed. If it's given twice, the last one counts, as with `--rival`.
+  and capitals. It needs a seed, before or after it.
+- `--awake` is refused if it's given twice, or along with a word that's neither an option, an option's
+  value nor the seed, and the line shows the form `mum,uncle`. A mistyped or unfinished option is
+  reported before such a word. If `--rival` is given twice, the last one counts.
 - The first line names whoever is awake, in the chart's order. Above the chart they "lie awake", with
   a dot on every beat. The others' snores still reach their room, and they hear a step as usual.
 - During the race, nudging somebody who's awake, or trying to, says that they're already awake and

@@ -21,15 +21,40 @@ data Options {
 Options is cli.Cli { seed as "SEED", rival as "--rival", awake as "--awake NAMES" }
 
 fn main() -> u8 {
-  options = cli.read<Options>("snores") catch e { return cli.report(e) }
-  play(options) catch e {
+  play(read_options()) catch e {
     return match e {
+      cli.Error(mistake) => cli.report(mistake)
       Refusal(refusal) => io.report(2, "snores: {system.unquoted_line(refusal.message())}")
       io.Error(reason) => io.report(1, "snores: {reason}")
     }
   }
 
   0
+}
+
+// Left to itself, cli would keep only the last --awake, and blame the seed for a name that's apart.
+fn read_options() -> Options {
+  times = times_awake_is_given()
+  options = cli.read<Options>("snores") catch e {
+    if times > 1 { fail Refusal.given_twice }
+    is_spare_word = e.reason is :too_many or "{e.name}" == "SEED"
+    if times == 1 and is_spare_word { fail Refusal.spare_word }
+    fail e
+  }
+
+  if times > 1 { fail Refusal.given_twice }
+  options
+}
+
+// No option takes a value that looks like another, and nothing after -- is an option.
+fn times_awake_is_given() -> Int {
+  var times = 0
+  for argument in Env.args() {
+    if argument == "--" { break }
+    if argument == "--awake" or argument.starts_with("--awake=") { times += 1 }
+  }
+
+  times
 }
 
 fn play(options: Options) {

@@ -5,10 +5,21 @@ import ./house {
 
 const max_awake = 2
 
-pub type Refusal = no_seed | empty_name | stranger(Text) | repeated(Sleeper) | too_many | no_way
+pub type Refusal =
+  | given_twice
+  | spare_word
+  | no_seed
+  | empty_name
+  | stranger(Text)
+  | repeated(Sleeper)
+  | too_many
+  | no_way
 
 pub fn Refusal.message(self) -> Text {
   match self {
+    :given_twice => "--awake can only be given once, so put two names together, as in mum,uncle"
+    :spare_word =>
+      "--awake takes its names as one word, as in mum,uncle, and the only other word is a seed"
     :no_seed => "--awake needs a seed, since each house has its own sleepers"
     :empty_name => "--awake has an empty name"
     :stranger(name) => "--awake names \"{name}\", who isn't in this house"
