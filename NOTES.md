@@ -48,7 +48,8 @@
 - Each child sees the other's committed moves, and twelve beats of snores.
 - The computer only nudges to have the player heard. It has no randomness.
 - The computer always takes a win that it can finish this turn and that nothing can stop. If its
-  level allows, it keeps the player from having such a win on the next turn.
+  level allows, it keeps the player from having such a win on the next turn, but not by a nudge that
+  has nobody heard.
 - Once the player has reached the pantry, the chart lists each room's boards in reverse, so that they
   still read from left to right. Its heading shows the last two digits of each beat.
 - `try` shows no beat after the race would end, and says so if Pip's committed steps would end it.

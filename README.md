@@ -36,16 +36,21 @@ snoring there on beat 0 is only 1. `.aaa` waits a beat, and is quiet.
 Pip chooses halfway through your turn, and you halfway through Pip's. So a turn's first two beats
 are certain, and a nudge can expose a step on its last two. Drowsy Pip never nudges, and takes three
 steps a turn at most. Bold Pip goes as far as it can within the forecast, and nudges when that pays.
-Sly Pip also allows for your nudges.
+Sly Pip also allows for your nudges, but plays boldly while none of its last six turns has gained
+ground. Pip only nudges to have you heard, so it won't spoil a winning turn that you haven't begun.
 
 A child's best finish is the first beat on which they could be home, if nobody nudged again, and
 your lead is Pip's minus yours. Hints, recaps and going back cost no turn. When the race ends, the
 program stays for `recap`, `undo`, `retry N`, `help` or `quit`.
 
+A hint is a nudge if that leaves you a greater lead, or stops the steps that Pip is about to win with.
+But once you've nudged five times without gaining ground, it's always a route, until you gain some.
+
 ## A harder night
 `--awake dad`, or `--awake mum,uncle`, keeps one or two of a seed's sleepers awake. They never snore
 and can't be nudged, but they still hear you, so in their rooms you need the neighbors' snores. The
-boards and the other rhythms are the house's usual ones.
+boards and the other rhythms are the house's usual ones. Give `--awake` once, with no space between
+the names.
 
 Some pairs, such as `7 --awake dad,uncle`, would leave no quiet way to the pantry and back. Such a
 night is refused, as a wrong name is, with a line on standard error and exit code 2.
@@ -53,7 +58,7 @@ night is refused, as a wrong name is, with a line on standard error and exit cod
 ## What's proved
 The claims are about the race as the program holds it, which after going back is the race that
 remains. They stop before anything is printed. They don't say that a race ever ends, or that Pip or
-a hint makes any progress. Some races go on forever, even if you take every hint (see REVIEWS.md).
+a hint makes any progress, which is only tested.
 
 - **Being heard.** In a turn of the race, each child's moves are judged one to a beat, by the snores
   as they are after any nudge. A step is heard exactly when its board's creak is louder than the
@@ -87,7 +92,9 @@ a hint makes any progress. Some races go on forever, even if you take every hint
   of turns as they were. That includes `hint` and `recap`.
 - **Hints.** If you play the action that the hint chooses, you aren't heard on that turn, whatever
   route Pip takes and whomever it nudges. Against drowsy Pip, who never nudges, a hint doesn't allow
-  for nudges. That it picks among the safe actions as NOTES.md says is only tested.
+  for nudges. Until the limit of five nudges is reached, a hint only leaves Pip's committed steps to
+  win if no nudge would stop them. Counting the five, and that it otherwise picks among the safe
+  actions as NOTES.md says, are only tested.
 - **Best finishes.** From a given place and beat, the search finds a beat on which quiet moves get
   home, and none get home sooner. Seeing out the child's turn before that is only tested.
 - **Going back.** `undo` and `retry N` bring back the whole game as it stood just before that turn,
@@ -95,6 +102,10 @@ a hint makes any progress. Some races go on forever, even if you take every hint
   such turn, nothing changes. Once the race has ended, no move or nudge changes anything.
 
 ## What's only tested
+- That the race ends if you play every hint, or once you keep still, at every level and on every night
+  of the houses that are tried. You can keep one going by nudging, and on a few nights by walking
+  into Pip's nudges again and again (see NOTES.md).
+- That sly Pip plays boldly just when none of its last six turns gained ground.
 - What's printed. In generated games, a referee that knows only the printed lines works out the
   reply to each turn: the forecast, both children's steps and places on the chart, the midstride
   line and the ending. It also checks that `try` foretells what then happens, and stops where the
@@ -105,13 +116,11 @@ a hint makes any progress. Some races go on forever, even if you take every hint
 - The replies after an ending, and that the program stays until `quit` or the end of the input.
 - Reading commands, and that a round plays just the action that you typed and the one that Pip chose.
 - That the seed, `--rival` and `--awake` reach the game, the first line, and the exit codes.
-- Reading the names after `--awake`: which are refused, and that it's those sleepers who lie awake.
-- That a game without `--awake` is as it was before that option, which the older tests check.
+- Reading `--awake` and its names: which are refused, and that it's those sleepers who lie awake.
 - That a seed's house stays the same from one version to the next. A thousand houses are pinned.
-- That the computer gets home if it's left alone, takes a win that nothing can stop, and keeps you
-  from one if it can. With somebody awake, only the first is tested, and not for sly Pip, who on rare
-  nights waits for good, even where there's a safe way on (see REVIEWS.md). The rest of how well
-  each level plays is only checked on examples.
+- That the computer takes a win that nothing can stop, and keeps you from one if a route or a nudge
+  that has you heard can. Neither is tested with somebody awake. The rest of how well each level plays
+  is only checked on examples.
 - The proofs take a few short definitions as given: whose choice a beat is, which distance is home,
   and each level's limits.
 

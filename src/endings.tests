@@ -6,7 +6,7 @@ import ./game { Game }
 import ./house { room_count }
 import ./race { Action }
 
-// Of millions of races that were tried, the longest took about a hundred turns.
+// The longest races that are known take about a hundred turns.
 const turns_to_spare = 300
 
 // A new game for each night that's played in this house, with nobody, one or two awake.

@@ -51,8 +51,10 @@ expect_text out 'Back to just before turn 2006.'
 printf 'hint\n' | "$PROGRAM" 352 | tail -n 2 > fresh
 tail -n 2 out | cmp - fresh
 
-# A slow night is played to its end, and one with no way through is refused.
+# Slow nights are played to their end, and one with no way through is refused.
 expect_exit 0 "$PROGRAM" 510 --awake nana,uncle --rival drowsy < waits
+expect_text out 'Pip wins!'
+expect_exit 0 "$PROGRAM" 1721 --awake dad,uncle --rival sly < waits
 expect_text out 'Pip wins!'
 expect_exit 2 "$PROGRAM" 7 --awake dad,uncle < waits
 expect_text err '--awake'
