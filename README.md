@@ -39,6 +39,9 @@ steps a turn at most. Bold Pip goes as far as it can within the forecast, and nu
 Sly Pip also allows for your nudges, but plays boldly while none of its last six turns has gained
 ground. Pip only nudges to have you heard, so it won't spoil a winning turn that you haven't begun.
 
+A turn gains ground if the child ends it further along the way to the pantry and back than they
+began it, even if that ground had been lost before. Crossing to the other room gains none.
+
 A child's best finish is the first beat on which they could be home, if nobody nudged again, and
 your lead is Pip's minus yours. Hints, recaps and going back cost no turn. When the race ends, the
 program stays for `recap`, `undo`, `retry N`, `help` or `quit`.
@@ -104,7 +107,7 @@ a hint makes any progress, which is only tested.
 ## What's only tested
 - That the race ends if you play every hint, or once you keep still, at every level and on every night
   of the houses that are tried. You can keep one going by nudging, and on a few nights by walking
-  into Pip's nudges again and again (see NOTES.md).
+  into Pip's nudges again and again, since Pip has no limit on them.
 - That sly Pip plays boldly just when none of its last six turns gained ground.
 - What's printed. In generated games, a referee that knows only the printed lines works out the
   reply to each turn: the forecast, both children's steps and places on the chart, the midstride

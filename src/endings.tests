@@ -80,7 +80,7 @@ test "Pip gets home on every night of the houses with the least cover" {
   expect_waiting_to_end(seed, each(Level.all), [])
 }
 
-// See the open question in NOTES.md.
+// Pip has no limit on its nudges, since the player can always get out of this.
 test "a player who keeps walking into Pip's nudges holds up the race only until they stop" {
   var game = Game.new(6, each(:bold, :sly), "nana,auntie")
   for line in "bbbb aa.a abbb aa bb aaaa bb aa ...a".words() { _ = game.respond(line) }
