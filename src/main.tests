@@ -80,6 +80,7 @@ test "the first line says who is awake, in the chart's order" with scenarios {
     ("--awake grandpa 12 --rival drowsy", "drowsy Pip in house 12, with Grandpa awake"),
     ("0 --awake cook,uncle", "bold Pip in house 0, with Cook and Uncle awake"),
     ("--awake dad 7", "bold Pip in house 7, with Dad awake"),
+    ("--rival sly --awake=dad -5 --rival drowsy", "drowsy Pip in house -5, with Dad awake"),
   )
 
   with_tool(() => {
@@ -115,7 +116,8 @@ fn expect_form_shown(arguments: Str) {
 }
 
 test "names that are apart, or a second --awake, are shown how to be written" with scenarios {
-  arguments = each("7 --awake dad, mum", "7 --awake dad mum", "7 --awake dad --awake mum")
+  arguments =
+    each("7 --awake dad, mum", "7 --awake dad mum", "--awake dad mum", "7 --awake dad --awake mum")
   with_tool(() => expect_form_shown(arguments))
 }
 
@@ -168,6 +170,7 @@ test "other mistakes keep their own messages" with scenarios {
     ("7 -- --awake dad", "too many arguments for [SEED]: expected at most 1"),
     ("mum", "SEED has to be an integer"),
     ("7 --awake dad --rivl sly", "unknown option --rivl. Did you mean --rival?"),
+    ("7 --awake dad mum --rivl sly", "unknown option --rivl. Did you mean --rival?"),
     ("7 --awake dad --rival rude", "--rival has to be one of drowsy, bold, sly"),
   )
 

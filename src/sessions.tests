@@ -469,3 +469,168 @@ test "after five nudges that gain no ground, the hint is its route even so" {
     What now? (recap, undo, retry N, or quit)
     """
 }
+
+test "each kind of slip gets its own answer, and costs no turn" {
+  typed = "run,aaaaa,nudge,nudge pip,nudge dad mum,try,try hint,undo 1,,look,recap,q"
+  expect session(7, :bold, typed) == """
+    I didn't follow that. Type moves such as aa.b, or help.
+    A turn has only four beats, so give four moves at most.
+    Nudge whom? Name one of the sleepers on the chart.
+    Nudge whom? Name one of the sleepers on the chart.
+    Nudge whom? Name one of the sleepers on the chart.
+    Try what? Type try aa.b, or try nudge NAME.
+    I didn't follow that. Type moves such as aa.b, or help.
+    I didn't follow that. Type moves such as aa.b, or help.
+    Turn  Played         Hint           Best finish
+    0                                   you 47, Pip 54
+    You tiptoe back to bed. Good night.
+    """
+  expect session(7, :bold, "?") == session(7, :bold, "help")
+}
+
+test "trying shows which routes are exposed or heard, and leaves no row in the recap" {
+  typed = "aa..,aaaa,aaaa,bbbb,aabb,try .bbb,try .bb.,try aaaa,try nudge dad,recap"
+  expect session(3, :bold, typed) == """
+    If you went, and nobody nudged:
+      Beat 20  You: still
+      Beat 21  You: creak 3 under snore 6
+      Beat 22  You: creak 3 under snore 6
+      Beat 23  You: creak 1 under snore 2
+      A nudge to Nana would expose you.
+    If you went, and nobody nudged:
+      Beat 20  You: still
+      Beat 21  You: creak 3 under snore 6
+      Beat 22  You: creak 3 under snore 6
+      Beat 23  You: still
+    If you went, and nobody nudged:
+      Beat 20  You: CREAK 5 over snore 0!
+    If you nudged Dad:
+      Beat 20  Pip: not a sound
+      Beat 21  Pip: creak 1 under snore 6
+    Turn  Played         Hint           Best finish
+    0                                   you 53, Pip 56
+    1     aa..           aa..           you 53, Pip 56
+    2     aaaa           aaaa           you 53, Pip 56
+    3     aaaa           aaaa           you 53, Pip 56
+    4     bbbb           .aaa           you 53, Pip 56
+    5     aabb           nudge nana     you 53, Pip 56
+    """
+}
+
+test "trying shows that Pip's steps will win, and that a nudge would stop them" {
+  typed = "nudge cook,bbb.,...b,bbba,nudge grandpa,nudge nana,aa..,.aaa,..aa,a...,aa..,.aaa,aaaa,"
+    + "...a,a.ab,nudge cook,bbbb,try bbbb,try nudge cook,bbbb,try a,q"
+  expect session(812, :bold, typed) == """
+      You nudge Cook, whose snores now come a beat later.
+      You nudge Grandpa, whose snores now come a beat later.
+      You nudge Nana, whose snores now come a beat later.
+      Pip grabs a biscuit and turns for home.
+      You grab a biscuit! Now climb the chart, whose boards turn to face you.
+      You nudge Cook, whose snores now come a beat later.
+      "Mice again!" growls Cook. Pip scurries back to the upper landing.
+    If you went, and nobody nudged:
+      Beat 68  You: creak 3 under snore 8
+      Beat 69  You: safe at the upper landing
+      Pip would be home on beat 69.
+    If you nudged Cook:
+      Beat 68  Pip: CREAK 6 over snore 2!
+    From the attic comes a small, smug crunch. Pip wins!
+    What now? (recap, undo, retry N, or quit)
+    The race is over.
+    What now? (recap, undo, retry N, or quit)
+    You tiptoe back to bed. Good night.
+    """
+}
+
+test "a race is won in a house with a negative seed, and the lead never falls" {
+  typed = "aaa.,.aaa,nudge nana,aaaa,aaaa,nudge rover,.bbb,bbbb,aaaa,.bbb,bbbb,bbbb,bbb.,.bbb,"
+    + "b...,recap"
+  expect session(-5, :drowsy, typed, awake: "dad") == """
+      You nudge Nana, whose snores now come a beat later.
+      "Who goes there?" barks Grandpa. Pip scurries back to the attic.
+      You nudge Rover, whose snores now come a beat later.
+      You grab a biscuit! Now climb the chart, whose boards turn to face you.
+      Pip grabs a biscuit and turns for home.
+    You dive under the blankets with your biscuit. You win!
+    What now? (recap, undo, retry N, or quit)
+    Turn  Played         Hint           Best finish
+    0                                   you 56, Pip 56
+    1     aaa.           aaa.           you 56, Pip 56
+    2     .aaa           .aaa           you 56, Pip 58
+    3     nudge nana     nudge nana     you 56, Pip 64  Pip was heard.
+    4     aaaa           aaaa           you 56, Pip 64
+    5     aaaa           aaaa           you 56, Pip 64
+    6     nudge rover    nudge rover    you 56, Pip 69
+    7     .bbb           .bbb           you 56, Pip 69
+    8     bbbb           bbbb           you 56, Pip 69
+    9     aaaa           aaaa           you 56, Pip 69
+    10    .bbb           .bbb           you 56, Pip 69
+    11    bbbb           bbbb           you 56, Pip 69
+    12    bbbb           bbbb           you 56, Pip 69
+    13    bbb.           bbb.           you 56, Pip 71
+    14    .bbb           .bbb           you 56, Pip 71
+    15    b...           b...           you 56, Pip 71
+    What now? (recap, undo, retry N, or quit)
+    """
+}
+
+test "Pip nudges for as long as the player walks into it, and wins once they keep still" {
+  typed = "bbbb,aa.a,abbb,aa,bb,aaaa,bb,aa,...a,aaa,...b,aaa,...b,aaa,...b,aaa,...b,aaa,...b,aaa,"
+    + "...b,aaa,...b,.,.,.,.,.,.,.,.,recap"
+  expect session(6, :bold, typed, awake: "nana,auntie") == """
+      Pip grabs a biscuit and turns for home.
+      Pip nudges Mum, whose snores now come a beat later.
+      "Bed. Now," says Mum. You scurry back to the lower landing.
+      Pip nudges Dad, whose snores now come a beat later.
+      Dad gropes for the lamp. You scurry back to the lower landing.
+      Pip nudges Dad, whose snores now come a beat later.
+      Dad gropes for the lamp. You scurry back to the lower landing.
+      Pip nudges Dad, whose snores now come a beat later.
+      Dad gropes for the lamp. You scurry back to the lower landing.
+      Pip nudges Dad, whose snores now come a beat later.
+      Dad gropes for the lamp. You scurry back to the lower landing.
+      Pip nudges Dad, whose snores now come a beat later.
+      Dad gropes for the lamp. You scurry back to the lower landing.
+      Pip nudges Dad, whose snores now come a beat later.
+      Dad gropes for the lamp. You scurry back to the lower landing.
+      Pip nudges Dad, whose snores now come a beat later.
+      Dad gropes for the lamp. You scurry back to the lower landing.
+    From the attic comes a small, smug crunch. Pip wins!
+    What now? (recap, undo, retry N, or quit)
+    Turn  Played         Hint           Best finish
+    0                                   you 65, Pip 65
+    1     bbbb           bbbb           you 65, Pip 65
+    2     aa.a           aa..           you 65, Pip 65
+    3     abbb           abbb           you 65, Pip 65
+    4     aa..           aa..           you 65, Pip 65
+    5     bb..           nudge rover    you 65, Pip 65
+    6     aaaa           aaab           you 77, Pip 65
+    7     bb..           nudge cook     you 77, Pip 65
+    8     aa..           nudge cook     you 77, Pip 65
+    9     ...a           nudge cook     you 77, Pip 77  Pip nudged Mum. You were heard.
+    10    aaa.           .aaa           you 77, Pip 77
+    11    ...b           ....           you 85, Pip 77  Pip nudged Dad. You were heard.
+    12    aaa.           .aaa           you 85, Pip 77
+    13    ...b           ....           you 93, Pip 85  Pip nudged Dad. You were heard.
+    14    aaa.           .aaa           you 93, Pip 85
+    15    ...b           ....           you 102, Pip 85  Pip nudged Dad. You were heard.
+    16    aaa.           .aaa           you 102, Pip 85
+    17    ...b           nudge cook     you 113, Pip 93  Pip nudged Dad. You were heard.
+    18    aaa.           nudge mum      you 113, Pip 93
+    19    ...b           nudge rover    you 118, Pip 102  Pip nudged Dad. You were heard.
+    20    aaa.           .aaa           you 118, Pip 102
+    21    ...b           ....           you 129, Pip 113  Pip nudged Dad. You were heard.
+    22    aaa.           .aaa           you 129, Pip 113
+    23    ...b           ....           you 138, Pip 121  Pip nudged Dad. You were heard.
+    24    ....           nudge mum      you 138, Pip 121
+    25    ....           ....           you 138, Pip 121
+    26    ....           nudge mum      you 138, Pip 121
+    27    ....           nudge rover    you 150, Pip 121
+    28    ....           nudge rover    you 150, Pip 121
+    29    ....           .bbb           you 157, Pip 121
+    30    ....           aaa.           you 157, Pip 121
+    31    ....           nudge cook     you 165, Pip 121
+    Your lead fell most on turn 6, by 12.
+    What now? (recap, undo, retry N, or quit)
+    """
+}
