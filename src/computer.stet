@@ -1,7 +1,7 @@
 // How the computer chooses. It knows what the player knows: the house, the moves that the other
 // child has committed to, and the snores up to the end of the forecast.
 import ./course { finish_distance }
-import ./history { Turn, has_pip_stalled }
+import ./history { History }
 import ./race { Action, Race, Route, Who, beats_between_choices, beats_per_turn, forecast_beats }
 import ./rhythm { Beat }
 import ./routes { exposing_nudges, furthest_reach, quiet_routes }
@@ -22,9 +22,9 @@ pub table Level | max_steps: Int     | nudges: Bool | is_wary: Bool {
 // What an action settles by the end of the other child's next turn, from worst to best.
 type Outlook = sure_loss | open | sure_win
 
-// The level that Pip plays its next turn at, having answered those turns.
-pub fn Level.after(self, turns: [Turn], race: Race) -> Level {
-  if self is :sly and has_pip_stalled(turns, race, max_wary_wait_turns) { :bold } else { self }
+// The level that Pip plays its next turn at.
+pub fn Level.after(self, history: History) -> Level {
+  if self is :sly and history.has_pip_stalled(max_wary_wait_turns) { :bold } else { self }
 }
 
 pub fn choose(race: Race, level: Level) -> Action {

@@ -51,12 +51,12 @@ fn play_with_referee(seed: Int, level: Level, whims: [Action], awake: Str? = non
 
   for turn in 0..30 {
     line = if turn % 3 == 2 and whims.get(turn / 3) is some(whim) {
-      typed(whim, game.race)
+      typed(whim, game.history.race)
     } else {
-      good_line(game.race)
+      good_line(game.history.race)
     }
 
-    for tried in [line, "aaaa", "bbbb", typed(:nudge(turn % 6), game.race)] {
+    for tried in [line, "aaaa", "bbbb", typed(:nudge(turn % 6), game.history.race)] {
       expect referee.gist(game.respond("try {tried}")) == referee.foretell(tried)
     }
 
@@ -103,7 +103,7 @@ fn play_with_coach(
     expect game.respond("hint") == [hint_line, move_prompt]
 
     line = if (turn + 1) % spacing == 0 and whims.get(turn / spacing) is some(whim) {
-      typed(whim, game.race)
+      typed(whim, game.history.race)
     } else {
       hinted
     }
@@ -114,7 +114,7 @@ fn play_with_coach(
 
     // An ending doesn't print the moves that Pip had left, so the referee has to be given them.
     if game.has_ending() {
-      referee.pip.keys = keys_of(game.race.rival.plan).into_bytes()
+      referee.pip.keys = keys_of(game.history.race.rival.plan).into_bytes()
     }
 
     if not reply[0].ends_with("already awake.") { coach.note_turn(line, hinted, referee, reply) }
@@ -221,7 +221,7 @@ test "sly Pip steps on boldly after six turns that gain no ground" {
   steps = lines.filter(line => line.starts_with("Beat ") and not line.ends_with("Pip: still"))
   beats = steps.filter_map(line => line.words().get(1)?.to_int())
   expect beats.first_where(beat => beat > 54) == 82 and beats.last() == 102
-  expect game.race.ending() == :won_by(:rival)
+  expect game.history.race.ending() == :won_by(:rival)
 }
 
 // Pip is held up on each of these nights. The player nudges or moves once in five turns, which may
@@ -234,15 +234,15 @@ test "Pip only plays at another level when it's sly, and its last six turns gain
   var game = Game.new(seed, level, awake), starts = List<Int>()
   for turn in 0..30 {
     action = if turn % 5 == 4 { whims[turn / 5] } else { Action.creep([Move.wait; 4]) }
-    if action is :nudge(room) and game.race.house.rooms[room].is_awake { continue }
-    halfway = game.race.after(action)
+    if action is :nudge(room) and game.history.race.house.rooms[room].is_awake { continue }
+    halfway = game.history.race.after(action)
     if game.has_ending() or halfway.ending() is not none { break }
 
     // Each of Pip's turns ends where the next starts.
     starts.push(halfway.rival.place.distance)
     is_stalled = starts.size >= 7 and starts.last_items(7).reversed().is_sorted()
-    _ = game.respond(typed(action, game.race))
-    expect game.turns.last()?.answer
+    _ = game.respond(typed(action, game.history.race))
+    expect game.history.turns.last()?.answer
       == computer.choose(halfway, if level is :sly and is_stalled { :bold } else { level })
   }
 }
@@ -299,7 +299,7 @@ test "a game is the same as one in which only the remaining turns were typed" (
   var game = Game.new(seed, level), remaining = List<Text>()
   for step in steps {
     line = match step {
-      :act(action) => typed(action, game.race)
+      :act(action) => typed(action, game.history.race)
       :undo => "undo"
       :retry(number) => "retry {number}"
       :hint => "hint"

@@ -2,7 +2,7 @@
 import ./command { spell }
 import ./computer { Level }
 import ./finish { best_finish, best_finishes }
-import ./history { Turn, has_nudged_in_vain }
+import ./history { History }
 import ./house { RoomId, room_count }
 import ./race { Action, Race, Route }
 import ./routes { QuietRoute, exposing_nudges, quiet_routes }
@@ -12,25 +12,26 @@ import ./rules { is_covered }
 // home.
 const max_vain_nudges = 5
 
-// The race is as it stands after those turns.
-pub fn hint(turns: [Turn], race: Race, level: Level) -> Action {
-  claim if result is :creep(route) { is_safe(race, route, level) }
-  claim if result is :nudge(room) { not race.house.rooms[room].is_awake }
+pub fn hint(history: History, level: Level) -> Action {
+  claim if result is :creep(route) { is_safe(history.race, route, level) }
+  claim if result is :nudge(room) { not history.race.house.rooms[room].is_awake }
 
   // While it may still nudge, it only leaves Pip's committed steps to win if no nudge stops them.
   claim every room: RoomId {
+    race = history.race
     if race.chooser() is :player
         and not race.house.rooms[room].is_awake
-        and not has_nudged_in_vain(turns, race, max_vain_nudges)
+        and not history.has_nudged_in_vain(max_vain_nudges)
         and race.after(result).ending() == :won_by(:rival) {
       race.after(:nudge(room)).ending() == :won_by(:rival)
     }
   }
 
+  race = history.race
   best = best_safe_route(race, level)
   var choice = Action.creep(best.route)
   if best.end.is_home() and lead_after(race, choice) > 0 { return choice }
-  if has_nudged_in_vain(turns, race, max_vain_nudges) { return choice }
+  if history.has_nudged_in_vain(max_vain_nudges) { return choice }
 
   // The rooms are numbered down the chart, so a tie stays with the route or the higher sleeper.
   var greatest = worth(race, choice)

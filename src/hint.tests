@@ -6,7 +6,7 @@ import ./race { Child }
 
 const forward = Move.step(:a)
 
-fn hinted(race: Race, level: Level) -> Text { spell(hint([], race, level), race.house) }
+fn hinted(race: Race, level: Level) -> Text { spell(hint(History(race), level), race.house) }
 
 test "of routes that are as good, it takes the fewest steps, and then dictionary order" {
   expect hinted(Race { house: silent_house(0) }, :bold) == "aaaa"
@@ -48,7 +48,7 @@ fn near_the_attic(player_at: Int, rival_at: Int) -> Race {
 test "a route that wins comes before a nudge with a greater lead" {
   race = near_the_attic(player_at: 40, rival_at: 39)
   expect hinted(race, :bold) == "aa.."
-  expect lead_after(race, :nudge(0)) > lead_after(race, hint([], race, :bold))
+  expect lead_after(race, :nudge(0)) > lead_after(race, hint(History(race), :bold))
 }
 
 test "a route that only ties doesn't" {
@@ -86,7 +86,7 @@ test "a player who takes the hint isn't heard, whatever Pip does" (
   var race = Race { house: build_house(seed), beat: 4 * Int(turn), player: Child { place }, rival }
   if race.ending() is not none { return }
 
-  first_half = race.play(hint([], race, level))
+  first_half = race.play(hint(History(race), level))
   for answer in answers(level) {
     var next = copy race, events = copy first_half
     if next.ending() is none { events += next.play(answer) }
@@ -112,7 +112,7 @@ test "the hint stops Pip's winning steps if it can, by the first nudge with the 
     nudges = List.filled_by(room_count, room => Action.nudge(room))
     stoppers = nudges.filter(nudge => race.after(nudge).ending() is none)
     if stoppers.sorted_by(nudge => -lead_after(race, nudge)).first() is some(best) {
-      expect hint([], race, level) == best
+      expect hint(History(race), level) == best
     }
   }
 }

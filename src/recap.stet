@@ -4,22 +4,24 @@ import ./command { spell }
 import ./computer { Level }
 import ./finish { Finishes, best_finishes }
 import ./hint { hint }
-import ./history { Turn }
-import ./race { Action, Race, Who }
+import ./history { History, Turn }
+import ./race { Action, Who }
 import ./story { tell_finishes }
 
-// The race is as it stands after those turns.
-pub fn recap(turns: [Turn], race: Race, level: Level) -> List<Text> {
-  finishes = turns.map(turn => best_finishes(turn.before)) + [best_finishes(race)]
+pub fn recap(history: History, level: Level) -> List<Text> {
+  var replay = History(history.start())
+  var finishes: List<Finishes> = [best_finishes(replay.race)]
   var lines: List<Text> = [
     row("Turn", "Played", "Hint", "Best finish"),
     row("0", "", "", tell_finishes(finishes[0])),
   ]
 
-  for at, turn in turns {
-    played = spell(turn.action, race.house)
-    hinted = spell(hint(turns[..at], turn.before, level), race.house)
-    outcome = "{tell_finishes(finishes[at + 1])}  {turn_incidents(turn).join(" ")}".trim_end()
+  for at, turn in history.turns {
+    played = spell(turn.action, replay.race.house)
+    hinted = spell(hint(replay, level), replay.race.house)
+    incidents = replay_turn(edit replay, turn)
+    finishes.push(best_finishes(replay.race))
+    outcome = "{tell_finishes(finishes[at + 1])}  {incidents.join(" ")}".trim_end()
     lines.push(row("{at + 1}", played, hinted, outcome))
   }
 
@@ -31,20 +33,20 @@ fn row(number: Str, played: Str, hinted: Str, outcome: Str) -> Text {
   "{number.pad_end(5)} {played.pad_end(14)} {hinted.pad_end(14)} {outcome}"
 }
 
-// Plays the turn again, to find what was told of it.
-fn turn_incidents(turn: Turn) -> List<Text> {
-  first_half = incidents_of(turn.before, turn.action)
+// Plays the turn again, and returns the incidents that were told of it.
+fn replay_turn(edit replay: History, turn: Turn) -> List<Text> {
+  first_half = replay_action(edit replay, turn.action)
   answer = turn.answer else return first_half
-  first_half + incidents_of(turn.before.after(turn.action), answer)
+  first_half + replay_action(edit replay, answer)
 }
 
-fn incidents_of(race: Race, action: Action) -> List<Text> {
+fn replay_action(edit replay: History, action: Action) -> List<Text> {
   var incidents = List<Text>()
-  if action is :nudge(room) and race.chooser() is :rival {
-    incidents.push("Pip nudged {race.house.rooms[room].sleeper.title}.")
+  if action is :nudge(room) and replay.race.chooser() is :rival {
+    incidents.push("Pip nudged {replay.race.house.rooms[room].sleeper.title}.")
   }
 
-  for event in race.events_of(action) {
+  for event in replay.play(action) {
     if event.outcome is :heard(_) { incidents.push(tell_heard(event.who)) }
   }
 

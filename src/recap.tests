@@ -1,6 +1,6 @@
 import ./course { Move, Place }
 import ./fixtures { grandpas_house, silent_house }
-import ./race { Child }
+import ./race { Child, Race }
 
 const forward = Move.step(:a)
 
@@ -16,6 +16,11 @@ test "the greatest fall is from one row to the next, and the earliest on a tie" 
 test "a lead that never fell isn't mentioned" {
   expect fall_in([-3]) is none
   expect fall_in([-3, -3, 2, 2]) is none
+}
+
+fn turn_incidents(turn: Turn) -> List<Text> {
+  var replay = History(turn.before)
+  replay_turn(edit replay, turn)
 }
 
 test "a turn's incidents are in the order that they were told" {
@@ -35,8 +40,9 @@ test "the player's own nudge isn't an incident, but Pip's being heard is" {
 }
 
 test "long finishes are still set apart from the incidents" {
-  before = Race { house: silent_house(0), beat: 100 }
-  turn = Turn { before, action: :nudge(0), answer: :nudge(1) }
-  expect recap([turn], before.after(:nudge(0)).after(:nudge(1)), :bold)[2]
+  var history = History(Race { house: silent_house(0), beat: 100 })
+  _ = history.play(:nudge(0))
+  _ = history.play(:nudge(1))
+  expect recap(history, :bold)[2]
     == "1     nudge grandpa  aaaa           you 145, Pip 147  Pip nudged Nana."
 }
