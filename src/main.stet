@@ -21,7 +21,7 @@ data Options {
 Options is cli.Cli { seed as "SEED", rival as "--rival", awake as "--awake NAMES" }
 
 fn main() -> u8 {
-  play(read_options()) catch e {
+  run_game(read_options()) catch e {
     return match e {
       cli.Error(mistake) => cli.report(mistake)
       Refusal(refusal) => io.report(2, "snores: {system.unquoted_line(refusal.message())}")
@@ -57,7 +57,7 @@ fn times_awake_is_given() -> Int {
   times
 }
 
-fn play(options: Options) {
+fn run_game(options: Options) {
   if options.awake is not none and options.seed is none { fail Refusal.no_seed }
 
   seed = options.seed else Random.below(fresh_seeds)
