@@ -5,26 +5,14 @@ import ./house {
 
 const max_awake = 2
 
-pub type Refusal =
-  | given_twice
-  | spare_word
-  | no_seed
-  | empty_name
-  | stranger(Text)
-  | repeated(Sleeper)
-  | too_many
-  | no_way
+pub type Refusal = empty_name | stranger(Text) | repeated(Sleeper) | too_many_names | no_way
 
 pub fn Refusal.message(self) -> Text {
   match self {
-    :given_twice => "--awake can only be given once, so put two names together, as in mum,uncle"
-    :spare_word =>
-      "--awake takes its names as one word, as in mum,uncle, and the only other word is a seed"
-    :no_seed => "--awake needs a seed, since each house has its own sleepers"
     :empty_name => "--awake has an empty name"
     :stranger(name) => "--awake names \"{name}\", who isn't in this house"
     :repeated(sleeper) => "--awake names {sleeper.title} twice"
-    :too_many => "--awake takes two names at most"
+    :too_many_names => "--awake takes two names at most"
     :no_way => "--awake would leave no quiet way to the pantry and back"
   }
 }
@@ -55,7 +43,7 @@ fn find_rooms(house: House, names: Str) -> List<RoomId> {
 
   var rooms = List<RoomId>()
   for name in names.split(',') {
-    if rooms.size == max_awake { fail Refusal.too_many }
+    if rooms.size == max_awake { fail Refusal.too_many_names }
     if name.is_empty() { fail Refusal.empty_name }
     room = house.room_of(name.lower_ascii()) else fail Refusal.stranger(name)
     if rooms.has(room) { fail Refusal.repeated(house.rooms[room].sleeper) }

@@ -15,7 +15,7 @@ test "any other names are refused" {
   expect keep_awake(house_7, each("cook", "dad,cook")) fails :stranger("cook")
   expect keep_awake(house_7, each("pip", "dad mum", "dad, mum", "däd")) fails :stranger(_)
   expect keep_awake(house_7, "dad,Dad") fails :repeated(:dad)
-  expect keep_awake(house_7, "uncle,nana,auntie") fails :too_many
+  expect keep_awake(house_7, "uncle,nana,auntie") fails :too_many_names
 }
 
 test "a night is refused if the snores that are left can't cover a floor" {
