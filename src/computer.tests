@@ -1,21 +1,9 @@
 import ./builder { build_house }
 import ./course { Move, Place }
-import ./fixtures { grandpas_house, silent_house }
+import ./fixtures { child_at, forward, grandpas_house, midstride, silent_house }
 import ./house { House, RoomId, Side }
 import ./night { keep_awake }
 import ./race { Child, Ending }
-
-const forward = Move.step(:a)
-
-// It's the rival's choice on beat 6, when Grandpa's snore begins. The player is about to step.
-fn midstride(player_at: Int, rival_at: Int) -> Race {
-  Race {
-    house: grandpas_house(4),
-    beat: 6,
-    player: Child { place: Place { distance: player_at }, plan: [forward, forward] },
-    rival: Child { place: Place { distance: rival_at } },
-  }
-}
 
 test "it waits for a snore, and then hurries" {
   expect choose(Race { house: grandpas_house(4) }, each(Level.all))
@@ -29,12 +17,14 @@ test "it picks its room by what lies beyond this turn" {
   expect choose(Race { house }, :bold) == :creep([Move.step(side); 4])
 }
 
+// Grandpa's snore begins on beat 6, so a nudge to him would uncover the player's next step.
 test "it nudges a child who is about to win" {
-  expect choose(midstride(player_at: 40, rival_at: 35), each(:bold, :sly)) == :nudge(0)
+  race = midstride(grandpas_house(4), beat: 6, player_at: 40, rival_at: 35)
+  expect choose(race, each(:bold, :sly)) == :nudge(0)
 }
 
 test "in the room of somebody who's awake, it nudges the neighbor whose snore is the cover" {
-  var race = midstride(player_at: 40, rival_at: 35)
+  var race = midstride(grandpas_house(4), beat: 6, player_at: 40, rival_at: 35)
   race.house.rooms[0].creaks = [2; 6]
   race.house.rooms[1].rhythm = race.house.rooms[0].rhythm
   race.house = race.house.with_awake([0])
@@ -42,12 +32,13 @@ test "in the room of somebody who's awake, it nudges the neighbor whose snore is
 }
 
 test "it doesn't nudge when it can get home first" {
-  expect choose(midstride(player_at: 40, rival_at: 41), each(Level.all))
-    == :creep([forward, :wait, :wait, :wait])
+  race = midstride(grandpas_house(4), beat: 6, player_at: 40, rival_at: 41)
+  expect choose(race, each(Level.all)) == :creep([forward, :wait, :wait, :wait])
 }
 
 test "when drowsy, it neither nudges nor takes four steps in a turn" {
-  expect choose(midstride(player_at: 40, rival_at: 35), :drowsy) is :creep(_)
+  race = midstride(grandpas_house(4), beat: 6, player_at: 40, rival_at: 35)
+  expect choose(race, :drowsy) is :creep(_)
   expect choose(Race { house: silent_house(0) }, :drowsy)
     == :creep([forward, forward, forward, :wait])
 }
@@ -56,7 +47,7 @@ test "when sly, it won't stake five boards on the first beat of a snore" {
   var house = grandpas_house(0)
   house.rooms[0].creaks = [4; 6]
   house.rooms[1].creaks = [9; 6]
-  race = Race { house, beat: 14, rival: Child { place: Place { distance: 5 } } }
+  race = Race { house, beat: 14, rival: child_at(5) }
   expect choose(race, :bold) == :creep([:wait, :wait, forward, forward])
   expect choose(race, :sly) == :creep([:wait, :wait, :wait, forward])
 }

@@ -1,15 +1,8 @@
 import ./builder { build_house }
 import ./course { Move }
-import ./fixtures { grandpas_house, silent_house }
+import ./fixtures { child_at, forward, grandpas_house, silent_house }
 import ./house { RoomId }
-import ./race { Child }
 import ./routes { furthest_reach }
-
-const forward = Move.step(:a)
-
-fn child_at(distance: Distance, plan: [Move] = []) -> Child {
-  Child { place: Place { distance }, plan }
-}
 
 test "Pip waits out beats 0 and 1" {
   finishes = best_finishes(Race { house: silent_house(0) })

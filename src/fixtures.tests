@@ -1,6 +1,10 @@
-// Houses that are simple enough to work out by hand.
+// Houses and races that are simple enough to work out by hand.
+import ./course { Distance, Move, Place }
 import ./house { House, Room, Sleeper, boards_per_room, room_count }
-import ./rhythm { Loudness, Rhythm }
+import ./race { Child, Race }
+import ./rhythm { Beat, Loudness, Rhythm }
+
+pub const forward = Move.step(:a)
 
 // Every board has the same creak, and nobody snores.
 pub fn silent_house(creak: Loudness) -> House {
@@ -15,4 +19,19 @@ pub fn grandpas_house(creak: Loudness) -> House {
   var house = silent_house(creak)
   house.rooms[0].rhythm = Rhythm { cycle: 5, length: 3, volume: 4, start: 1 }
   house
+}
+
+// The child is on side a, where Grandpa's room is.
+pub fn child_at(distance: Distance, plan: [Move] = []) -> Child {
+  Child { place: Place { distance }, plan }
+}
+
+// One child is about to choose, and the other is committed to two more steps forward. The player
+// chooses on beats 0, 4 and so on, and Pip on beats 2, 6 and so on.
+pub fn midstride(house: House, beat: Beat, player_at: Distance, rival_at: Distance) -> Race {
+  if beat % 4 == 0 {
+    Race { house, beat, player: child_at(player_at), rival: child_at(rival_at, [forward; 2]) }
+  } else {
+    Race { house, beat, player: child_at(player_at, [forward; 2]), rival: child_at(rival_at) }
+  }
 }

@@ -1,22 +1,20 @@
 import ./builder { build_house }
 import ./course { Move, Place }
-import ./fixtures { grandpas_house, silent_house }
+import ./fixtures { child_at, forward, grandpas_house, midstride, silent_house }
 import ./house { Side }
 import ./race { Child }
-
-const forward = Move.step(:a)
 
 fn hinted(race: Race, level: Level) -> Text { spell(hint(History(race), level), race.house) }
 
 test "of routes that are as good, it takes the fewest steps, and then dictionary order" {
   expect hinted(Race { house: silent_house(0) }, :bold) == "aaaa"
 
-  player = Child { place: Place { distance: 41 } }
+  player = child_at(41)
   expect hinted(Race { house: silent_house(0), player }, :bold) == "a..."
 }
 
 test "it only stakes a step on the first beat of a snore against drowsy Pip" {
-  child = Child { place: Place { distance: 39 } }
+  child = child_at(39)
   race = Race { house: grandpas_house(4), beat: 4, player: child, rival: child }
   expect hinted(race, :drowsy) == "..aa"
   expect hinted(race, each(:bold, :sly)) == "...a"
@@ -25,39 +23,24 @@ test "it only stakes a step on the first beat of a snore against drowsy Pip" {
 test "a route is safe if Pip will be home before it could nudge" {
   var house = grandpas_house(4)
   house.rooms[0].creaks = [0, 4, 4, 4, 4, 4]
-  race = Race {
-    house,
-    beat: 4,
-    player: Child { place: Place { distance: 39 } },
-    rival: Child { place: Place { distance: 40 }, plan: [forward; 2] },
-  }
-
+  race = midstride(house, beat: 4, player_at: 39, rival_at: 40)
   expect best_safe_route(race, :bold).route == [:wait, :wait, forward, forward]
 }
 
 // Grandpa's snore begins on beat 16, and covers Pip's steps. A nudge to him would send Pip back.
-fn near_the_attic(player_at: Int, rival_at: Int) -> Race {
-  Race {
-    house: grandpas_house(4),
-    beat: 16,
-    player: Child { place: Place { distance: player_at } },
-    rival: Child { place: Place { distance: rival_at }, plan: [forward; 2] },
-  }
-}
-
 test "a route that wins comes before a nudge with a greater lead" {
-  race = near_the_attic(player_at: 40, rival_at: 39)
+  race = midstride(grandpas_house(4), beat: 16, player_at: 40, rival_at: 39)
   expect hinted(race, :bold) == "aa.."
   expect lead_after(race, :nudge(0)) > lead_after(race, hint(History(race), :bold))
 }
 
 test "a route that only ties doesn't" {
-  expect hinted(near_the_attic(player_at: 40, rival_at: 40), :bold) == "nudge grandpa"
+  race = midstride(grandpas_house(4), beat: 16, player_at: 40, rival_at: 40)
+  expect hinted(race, :bold) == "nudge grandpa"
 }
 
 test "in the room of somebody who's awake, the nudge is to the neighbor whose snore is the cover" {
-  var race = near_the_attic(player_at: 40, rival_at: 40)
-  race.house = grandpas_house(2).with_awake([0])
+  var race = midstride(grandpas_house(2).with_awake([0]), beat: 16, player_at: 40, rival_at: 40)
   race.house.rooms[1].rhythm = race.house.rooms[0].rhythm
   expect hinted(race, :bold) == "nudge nana"
 }

@@ -1,7 +1,4 @@
-import ./course { Move, Place }
-import ./fixtures { grandpas_house }
-
-const forward = Move.step(:a)
+import ./fixtures { child_at, forward, grandpas_house, midstride }
 
 test "a quiet route is shown with the nudges that would expose it" {
   race = Race { house: grandpas_house(3), beat: 4 }
@@ -25,23 +22,16 @@ test "a route is shown as far as the step that's heard" {
 }
 
 test "a nudge is shown with its forecast, and what it does to the rival" {
-  rival = Child { place: Place { distance: 2 }, plan: [forward, forward] }
+  rival = child_at(2, [forward, forward])
   lines = preview(Race { house: grandpas_house(3), beat: 16, rival }, :nudge(0))
   expect lines[0] == "If you nudged Grandpa:"
   expect lines[3].ends_with("|  .  4  4  4 |  .  .  4  4 |  4  .  .  4")
   expect lines.last() == "  Beat 16  Pip: CREAK 3 over snore 0!"
 }
 
-fn nearly_home(player_at: Int, rival_at: Int) -> Race {
-  Race {
-    house: grandpas_house(0),
-    player: Child { place: Place { distance: player_at } },
-    rival: Child { place: Place { distance: rival_at }, plan: [forward, forward] },
-  }
-}
-
 test "a route isn't shown to reach the attic if the rival would be home first" {
-  expect preview(nearly_home(player_at: 39, rival_at: 40), :creep([forward; 4])).join("\n") == """
+  race = midstride(grandpas_house(0), beat: 0, player_at: 39, rival_at: 40)
+  expect preview(race, :creep([forward; 4])).join("\n") == """
     If you went, and nobody nudged:
       Beat 0   You: not a sound
       Beat 1   You: not a sound
@@ -50,13 +40,15 @@ test "a route isn't shown to reach the attic if the rival would be home first" {
 }
 
 test "a route that ties is told apart from one that wins" {
-  expect preview(nearly_home(player_at: 41, rival_at: 40), :creep([forward; 4]))[1..]
-    == ["  Beat 0   You: safe at the attic"]
-  expect preview(nearly_home(player_at: 41, rival_at: 41), :creep([forward; 4]))[1..]
+  win = midstride(grandpas_house(0), beat: 0, player_at: 41, rival_at: 40)
+  expect preview(win, :creep([forward; 4]))[1..] == ["  Beat 0   You: safe at the attic"]
+
+  tie = midstride(grandpas_house(0), beat: 0, player_at: 41, rival_at: 41)
+  expect preview(tie, :creep([forward; 4]))[1..]
     == ["  Beat 0   You: safe at the attic", "  Pip would be home on beat 0."]
 }
 
 test "a nudge that comes too late is shown only until the rival is home" {
-  expect preview(nearly_home(player_at: 0, rival_at: 41), :nudge(0)).last()
-    == "  Beat 0   Pip: safe at the attic"
+  race = midstride(grandpas_house(0), beat: 0, player_at: 0, rival_at: 41)
+  expect preview(race, :nudge(0)).last() == "  Beat 0   Pip: safe at the attic"
 }

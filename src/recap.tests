@@ -1,8 +1,5 @@
-import ./course { Move, Place }
-import ./fixtures { grandpas_house, silent_house }
-import ./race { Child, Race }
-
-const forward = Move.step(:a)
+import ./fixtures { child_at, forward, grandpas_house, silent_house }
+import ./race { Race }
 
 fn fall_in(leads: [Int]) -> Text? {
   tell_greatest_fall(leads.map(lead => Finishes { player: 50, rival: 50 + lead }))
@@ -24,7 +21,7 @@ fn turn_incidents(turn: Turn) -> List<Text> {
 }
 
 test "a turn's incidents are in the order that they were told" {
-  child = Child { place: Place { distance: 2 } }
+  child = child_at(2)
   before = Race { house: grandpas_house(4), beat: 4, player: child, rival: child }
   ambush = Turn { before, action: :creep([:wait, :wait, forward, forward]), answer: :nudge(0) }
   expect turn_incidents(ambush) == ["Pip nudged Grandpa.", "You were heard."]
@@ -34,7 +31,7 @@ test "a turn's incidents are in the order that they were told" {
 }
 
 test "the player's own nudge isn't an incident, but Pip's being heard is" {
-  rival = Child { place: Place { distance: 2 }, plan: [forward; 2] }
+  rival = child_at(2, [forward; 2])
   before = Race { house: grandpas_house(4), beat: 16, rival }
   expect turn_incidents(Turn { before, action: :nudge(0), answer: none }) == ["Pip was heard."]
 }

@@ -1,16 +1,7 @@
-import ./course { Move }
-import ./fixtures { grandpas_house }
-import ./race { Child }
-
-const forward = Move.step(:a)
+import ./fixtures { child_at, forward, grandpas_house }
 
 test "each step is told with its creak and the snoring, and so is being sent back" {
-  var race = Race {
-    house: grandpas_house(3),
-    beat: 8,
-    player: Child { place: Place { distance: 36 } },
-  }
-
+  var race = Race { house: grandpas_house(3), beat: 8, player: child_at(36) }
   expect tell_events(race.play(:creep([forward; 4])), race.house).join("\n") == """
     Beat 8   You: creak 3 under snore 4        Pip: still
     Beat 9   You: CREAK 3 over snore 0!        Pip: still
@@ -19,7 +10,7 @@ test "each step is told with its creak and the snoring, and so is being sent bac
 }
 
 test "a child turns around at the pantry" {
-  rival = Child { place: Place { distance: 20 }, plan: [forward, forward] }
+  rival = child_at(20, [forward, forward])
   var race = Race { house: grandpas_house(0), rival }
   expect tell_midstride(race) == "Pip is in midstride: the pantry on beat 0, Mum's 0 on beat 1."
   expect tell_events(race.play(:nudge(0)), race.house).join("\n") == """
