@@ -4,10 +4,8 @@ import ./command { spell }
 import ./computer { Level }
 import ./game { Game }
 import ./house { room_count }
+import ./playing { play_to_end, type_lines }
 import ./race { Action }
-
-// The longest races that are known take about a hundred turns.
-const turns_to_spare = 300
 
 // A new game for each night that's played in this house, with nobody, one or two awake.
 fn every_night(seed: Int, level: Level) -> List<Game> {
@@ -23,17 +21,10 @@ fn every_night(seed: Int, level: Level) -> List<Game> {
   games
 }
 
-fn Game.hinted(edit self) -> Text { @respond("hint")[0].trim_prefix("Hint: ").cut_text(" (").0 }
-
 fn expect_hints_to_end(seed: Int, level: Level) {
   var games = every_night(seed, level)
   for edit game in games {
-    for _ in 0..turns_to_spare {
-      if game.has_ending() { break }
-      hinted = game.hinted()
-      expect not game.respond(hinted).any(line => line.contains("You scurry"))
-    }
-
+    expect not play_to_end(edit game, :taking_hints).any(line => line.contains("You scurry"))
     if not game.has_ending() { panic("no ending in {game.title(seed)}") }
   }
 }
@@ -56,11 +47,7 @@ fn expect_waiting_to_end(seed: Int, level: Level, opening: [Action]) {
   house = build_house(seed)
   for edit game in games {
     for action in opening { _ = game.respond(spell(action, house)) }
-    for _ in 0..turns_to_spare {
-      if game.has_ending() { break }
-      _ = game.respond(".")
-    }
-
+    _ = play_to_end(edit game, :keeping_still)
     if not game.has_ending() { panic("no ending in {game.title(seed)}") }
   }
 }
@@ -83,18 +70,12 @@ test "Pip gets home on every night of the houses with the least cover" {
 // Pip has no limit on its nudges, since the player can always get out of this.
 test "a player who keeps walking into Pip's nudges holds up the race only until they stop" {
   var game = Game.new(6, each(:bold, :sly), "nana,auntie")
-  for line in "bbbb aa.a abbb aa bb aaaa bb aa ...a".words() { _ = game.respond(line) }
+  _ = type_lines(edit game, "bbbb,aa.a,abbb,aa,bb,aaaa,bb,aa,...a")
   for _ in 0..50 {
     _ = game.respond("aaa")
     expect game.respond("...b").any(line => line.contains("You scurry"))
   }
 
-  takes_hints = each(false, true)
-  for _ in 0..turns_to_spare {
-    if game.has_ending() { break }
-    line = if takes_hints { game.hinted() } else { "." }
-    _ = game.respond(line)
-  }
-
+  _ = play_to_end(edit game, each(:keeping_still, :taking_hints))
   expect game.has_ending()
 }

@@ -1,6 +1,7 @@
 import ./coach { Coach }
 import ./course { Move }
 import ./house { RoomId }
+import ./playing { last_reply, lost_game, play_to_end, type_lines }
 import ./referee { Referee }
 
 test "looking, trying and mistyping cost no time" {
@@ -23,25 +24,13 @@ test "looking, trying and mistyping cost no time" {
 }
 
 test "a player who never moves loses" {
-  var game = Game.new(7, :bold), reply = List<Text>()
-  while not game.has_ending() { reply = game.respond(".") }
-  expect reply.last_items(2)
+  var game = Game.new(7, :bold)
+  expect play_to_end(edit game, :keeping_still).last_items(2)
     == ["From the attic comes a small, smug crunch. Pip wins!", ending_prompt]
 }
 
 // What the computer would type in the player's place. Good moves take a game to the far rooms.
-fn good_line(race: Race) -> Text { typed(computer.choose(race, :bold), race) }
-
-fn typed(action: Action, race: Race) -> Text {
-  match action {
-    :creep(route) => keys_of(route)
-    :nudge(room) => "nudge {race.house.rooms[room].sleeper.name}"
-  }
-}
-
-fn keys_of(moves: [Move]) -> Text {
-  moves.map(move => if move is :step(side) { side.name } else { "." }).join("")
-}
+fn good_line(race: Race) -> Text { spell(computer.choose(race, :bold), race.house) }
 
 // Plays up to 30 turns, and returns the replies. Every third is one of the whims, while they last.
 fn play_with_referee(seed: Int, level: Level, whims: [Action], awake: Str? = none) -> Text {
@@ -51,12 +40,12 @@ fn play_with_referee(seed: Int, level: Level, whims: [Action], awake: Str? = non
 
   for turn in 0..30 {
     line = if turn % 3 == 2 and whims.get(turn / 3) is some(whim) {
-      typed(whim, game.history.race)
+      spell(whim, game.history.race.house)
     } else {
       good_line(game.history.race)
     }
 
-    for tried in [line, "aaaa", "bbbb", typed(:nudge(turn % 6), game.history.race)] {
+    for tried in [line, "aaaa", "bbbb", spell(:nudge(turn % 6), game.history.race.house)] {
       expect referee.gist(game.respond("try {tried}")) == referee.foretell(tried)
     }
 
@@ -103,7 +92,7 @@ fn play_with_coach(
     expect game.respond("hint") == [hint_line, move_prompt]
 
     line = if (turn + 1) % spacing == 0 and whims.get(turn / spacing) is some(whim) {
-      typed(whim, game.history.race)
+      spell(whim, game.history.race.house)
     } else {
       hinted
     }
@@ -114,7 +103,8 @@ fn play_with_coach(
 
     // An ending doesn't print the moves that Pip had left, so the referee has to be given them.
     if game.has_ending() {
-      referee.pip.keys = keys_of(game.history.race.rival.plan).into_bytes()
+      plan = game.history.race.rival.plan
+      referee.pip.keys = plan.map(move => if move is :step(side) { side.name[0] } else { '.' })
     }
 
     if not reply[0].ends_with("already awake.") { coach.note_turn(line, hinted, referee, reply) }
@@ -180,18 +170,6 @@ test "the coach sees every kind of incident" {
   )
 }
 
-// The reply to the last of these lines, which are given with commas between them.
-fn Game.type_lines(edit self, lines: Str) -> List<Text> {
-  var reply = List<Text>()
-  for line in lines.split(',') { reply = @respond(line) }
-  reply
-}
-
-fn last_reply(seed: Int, level: Level, lines: Str) -> List<Text> {
-  var game = Game.new(seed, level)
-  game.type_lines(lines)
-}
-
 test "Pip goes home when nothing can stop that, though a nudge would gain more steps" {
   lines = "a..a,a.aa,aa.a,aa..,nudge cook,.,aaaa,abbb,nudge rover,bbb,..bb,aaa,...a,aaaa,.a.a,aa.a,"
     + "abbb,.,bbbb,...a,aaaa,aa"
@@ -241,7 +219,7 @@ test "Pip only plays at another level when it's sly, and its last six turns gain
     // Each of Pip's turns ends where the next starts.
     starts.push(halfway.rival.place.distance)
     is_stalled = starts.size >= 7 and starts.last_items(7).reversed().is_sorted()
-    _ = game.respond(typed(action, game.history.race))
+    _ = game.respond(spell(action, game.history.race.house))
     expect game.history.turns.last()?.answer
       == computer.choose(halfway, if level is :sly and is_stalled { :bold } else { level })
   }
@@ -253,16 +231,11 @@ test "a hint gives an action and both best finishes, and allows for Pip's level"
   expect last_reply(4, :sly, " Hint ") == ["Hint: aa.. (best finish: you 50, Pip 50)", move_prompt]
 }
 
-test "a recap has a row for the start and for each turn, with hints that weren't asked for" {
-  expect last_reply(7, :bold, ".aaa,aaaa,nudge uncle,recap").join("\n") == """
-    Turn  Played         Hint           Best finish
-    0                                   you 47, Pip 54
-    1     .aaa           bbbb           you 54, Pip 54
-    2     aaaa           .aa.           you 55, Pip 54  You were heard.
-    3     nudge uncle    .aaa           you 63, Pip 52
-    Your lead fell most on turn 3, by 10.
-    {move_prompt}
-    """
+// The first test in sessions.tests pins this recap's six lines.
+test "a recap is the same if no hint was asked for, and only the prompt follows it" {
+  reply = last_reply(7, :bold, ".aaa,aaaa,nudge uncle,recap")
+  expect reply == last_reply(7, :bold, "hint,recap,undo,.aaa,hint,aaaa,nudge uncle,recap")
+  expect reply[6..] == [move_prompt]
 }
 
 test "going back says so, and then shows what look did before that turn" {
@@ -281,7 +254,7 @@ test "only a turn that has been played, and not forgotten, can be gone back to" 
   )
 
   var game = Game.new(7, :bold)
-  _ = game.type_lines(lines)
+  _ = type_lines(edit game, lines)
   before = copy game
   expect game.respond(line) == ["There's no such turn to go back to.", move_prompt]
     and game == before
@@ -299,7 +272,7 @@ test "a game is the same as one in which only the remaining turns were typed" (
   var game = Game.new(seed, level), remaining = List<Text>()
   for step in steps {
     line = match step {
-      :act(action) => typed(action, game.history.race)
+      :act(action) => spell(action, game.history.race.house)
       :undo => "undo"
       :retry(number) => "retry {number}"
       :hint => "hint"
@@ -319,13 +292,6 @@ test "a game is the same as one in which only the remaining turns were typed" (
   var direct = Game.new(seed, level)
   for line in remaining { _ = direct.respond(line) }
   expect game == direct
-}
-
-// Pip wins house 7 against a player who never moves.
-fn lost_game() -> Game {
-  var game = Game.new(7, :bold)
-  while not game.has_ending() { _ = game.respond(".") }
-  game
 }
 
 test "after the ending, any line but the five is told that the race is over" {
@@ -352,7 +318,7 @@ test "a nudge to somebody who's awake costs no turn, and after the ending the ra
   expect game.respond(line) == ["Dad is already awake.", move_prompt]
   expect game == Game.new(7, :bold, "dad")
 
-  while not game.has_ending() { _ = game.respond(".") }
+  _ = play_to_end(edit game, :keeping_still)
   expect game.respond(line) == ["The race is over.", ending_prompt]
 }
 

@@ -1,14 +1,13 @@
 // Whole sessions of hints, recaps and going back. They leave out the lines that the referee checks
 // for every turn: the charts, the beats and the standings.
 import ./computer { Level }
-import ./game { Game }
+import ./playing { replies }
 
 const routine = ["[", "Beat ", "Steps to go", "Pip is ", "Your move?"]
 
 // The lines to type are given with commas between them.
 fn session(seed: Int, level: Level, typed: Str, awake: Str? = none) -> Text {
-  var game = Game.new(seed, level, awake), lines = List<Text>()
-  for line in typed.split(',') { lines += game.respond(line) }
+  var lines = replies(seed, level, typed, awake).join([])
   lines.retain(line => {
     not (line.is_empty() or line.contains("|") or routine.any(start => line.starts_with(start)))
   })
