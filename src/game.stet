@@ -20,7 +20,7 @@ const move_prompt = "Your move? (such as aa.b, nudge NAME, try aa.b, or help)"
 const ending_prompt = "What now? (recap, undo, retry N, or quit)"
 const race_is_over = "The race is over."
 
-pub type Game { history: History, level: Level, pub readonly has_quit: Bool = false }
+pub type Game { pub readonly history: History, level: Level, pub readonly has_quit: Bool = false }
   claim @history.race.house.is_playable()
   claim if @history.race.ending() is none { awaits_player(@history.race) }
   claim every turn in @history.turns { has_same_awake(turn.before, @history.race) }

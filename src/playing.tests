@@ -1,6 +1,11 @@
 // Ways for a test to play a game, by the lines that go in and come out.
+import ./builder { build_house }
 import ./computer { Level }
 import ./game { Game }
+import ./house { RoomId }
+import ./night { keep_awake }
+
+pub const help_text: Str = embed "help.txt"
 
 // The longest races that are known take about a hundred turns.
 const turns_to_spare = 300
@@ -44,4 +49,13 @@ pub fn lost_game() -> Game {
   _ = play_to_end(edit game, :keeping_still)
   expect game.has_ending()
   game
+}
+
+// Both rooms' sleepers, or just the first if they're the same or would leave no way through.
+pub fn awake_names(seed: Int, rooms: (RoomId, RoomId)) -> Text {
+  house = build_house(seed)
+  first = house.rooms[rooms.0].sleeper.name
+  both = "{first},{house.rooms[rooms.1].sleeper.name}"
+  _ = keep_awake(house, both) catch :repeated(_) | :no_way { return first }
+  both
 }

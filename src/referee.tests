@@ -5,8 +5,8 @@
 import ./printed_house { PrintedHouse, beat_heading }
 import ./walker { Footfall, Walker, landings_met }
 
-const prompt = "Your move? (such as aa.b, nudge NAME, try aa.b, or help)"
-const ending_prompt = "What now? (recap, undo, retry N, or quit)"
+pub const move_prompt = "Your move? (such as aa.b, nudge NAME, try aa.b, or help)"
+pub const ending_prompt = "What now? (recap, undo, retry N, or quit)"
 pub const key_pairs = ["..", ".a", ".b", "a.", "aa", "ab", "b.", "ba", "bb"]
 
 pub data Referee {
@@ -34,7 +34,7 @@ pub fn Referee.gist(self, reply: [Text]) -> List<Text> {
 
 // Plays the line that was typed and Pip's answer, and returns what the reply's gist should be.
 pub fn Referee.follow(edit self, typed: Str, gist: [Text]) -> List<Text> {
-  if @refusal(typed) is some(line) { return [line, prompt] }
+  if @refusal(typed) is some(line) { return [line, move_prompt] }
 
   var lines = @play(:you, typed)
   if @is_over() { return lines + @situation() }
@@ -127,7 +127,7 @@ fn remarks(child: Child, walker: Walker, footfall: Footfall) -> List<Text> {
 
 // What `try` should say of this line. The referee finds out by playing it, with no answer from Pip.
 pub fn Referee.foretell(self, typed: Str) -> List<Text> {
-  if @refusal(typed) is some(line) { return [line, prompt] }
+  if @refusal(typed) is some(line) { return [line, move_prompt] }
 
   var trial = copy self, lines = List<Text>()
   _ = trial.commit(:you, typed)
@@ -138,7 +138,7 @@ pub fn Referee.foretell(self, typed: Str) -> List<Text> {
     lines = ["If you went, and nobody nudged:"] + trial.play_out(:you) + @warning(typed)
   }
 
-  lines + [prompt]
+  lines + [move_prompt]
 }
 
 // Plays on until this child has no moves left, and tells only of theirs.
@@ -173,7 +173,7 @@ pub fn Referee.situation(self) -> List<Text> {
     (false, true) => ["From the attic comes a small, smug crunch. Pip wins!", ending_prompt]
     (false, false) => {
       standings = "Steps to go: you {@you.standing()}, Pip {@pip.standing()}."
-      @house.sleeper_chart(@beat) + @chart() + [standings, @midstride(), prompt]
+      @house.sleeper_chart(@beat) + @chart() + [standings, @midstride(), move_prompt]
     }
   }
 }
