@@ -2,7 +2,7 @@
 // child has committed to, and the snores up to the end of the forecast.
 import ./course { finish_distance }
 import ./history { History }
-import ./race { Action, Race, Route, Who, beats_between_choices, beats_per_turn, forecast_beats }
+import ./race { Action, Race, Route, Who, beats_per_turn, forecast_beats }
 import ./rhythm { Beat }
 import ./routes { exposing_nudges, furthest_reach, quiet_routes }
 import ./rules { is_covered }
@@ -85,7 +85,7 @@ fn is_sure_win(race: Race, action: Action) -> Bool {
   if next.ending() is some(ending) { return ending == :won_by(me) }
 
   until = race.beat + beats_per_turn
-  prospect(next, me, until) >= finish_distance
+  best_reach(next, me, until) >= finish_distance
     and lead(next, me, until) > 0
     and exposing_nudges(next).is_empty()
 }
@@ -121,18 +121,12 @@ fn lead(race: Race, who: Who, until: Beat) -> Int {
   match race.ending() {
     some(:won_by(winner)) => if winner == who { winning_lead } else { -winning_lead }
     some(:tie) => 0
-    none => prospect(race, who, until) - prospect(race, who.other(), until)
+    none => best_reach(race, who, until) - best_reach(race, who.other(), until)
   }
 }
 
-// How far this child can get, after seeing out any turn that they're in the middle of.
-fn prospect(race: Race, who: Who, until: Beat) -> Int {
-  next_turn = if who == race.chooser() { race.beat } else { race.beat + beats_between_choices }
-  var child = copy race.child(who)
-  for beat in race.beat..next_turn {
-    if child.place.is_home() { return furthest_reach(race.house, child.place, beat, until) }
-    _ = child.advance(race.house, beat)
-  }
-
-  furthest_reach(race.house, child.place, next_turn, until)
+// How far this child can get by the beat `until`, after seeing out the turn that they're in.
+fn best_reach(race: Race, who: Who, until: Beat) -> Int {
+  (place, beat) = race.see_out_turn(who)
+  furthest_reach(race.house, place, beat, until)
 }

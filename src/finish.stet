@@ -22,18 +22,10 @@ pub fn best_finishes(race: Race) -> Finishes {
 // The child first sees out the turn that they're in, even if the race has ended in the middle of
 // it.
 pub fn best_finish(race: Race, who: Who) -> Beat {
-  var child = copy race.child(who)
+  (place, beat) = race.see_out_turn(who)
 
-  // Play stops as soon as anybody is home, so they arrived on the last beat that was played.
-  if child.place.is_home() { return race.beat - 1 }
-
-  next_turn = race.next_turn(who)
-  for beat in race.beat..next_turn {
-    _ = child.advance(race.house, beat)
-    if child.place.is_home() { return beat }
-  }
-
-  earliest_arrival(race.house, child.place, next_turn)
+  // Play stops as soon as a child is home, so they arrived on the beat before.
+  if place.is_home() { beat - 1 } else { earliest_arrival(race.house, place, beat) }
 }
 
 // The first beat on which quiet moves from here can step into the attic.

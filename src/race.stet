@@ -37,9 +37,22 @@ pub fn Race.chooser(self) -> Who {
 }
 
 // The beat on which this child's next turn begins, which is now if they're about to choose.
-pub fn Race.next_turn(self, who: Who) -> Beat {
+fn Race.next_turn(self, who: Who) -> Beat {
   first_turn = if who is :player { 0 } else { beats_between_choices }
   @beat + (first_turn - @beat).floor_mod(beats_per_turn)
+}
+
+// Where this child is left by the rest of the turn that they're in, if nobody nudges, and the next
+// beat after that. Getting home cuts the turn short, but the other child's doing so doesn't.
+pub fn Race.see_out_turn(self, who: Who) -> (Place, Beat) {
+  next_turn = @next_turn(who)
+  var child = copy @child(who)
+  for beat in @beat..next_turn {
+    if child.place.is_home() { return (child.place, beat) }
+    _ = child.advance(@house, beat)
+  }
+
+  (child.place, next_turn)
 }
 
 pub fn Race.ending(self) -> Ending? {
