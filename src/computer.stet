@@ -7,11 +7,11 @@ import ./rhythm { Beat }
 import ./routes { exposing_nudges, furthest_reach, quiet_routes }
 import ./rules { is_covered }
 
-// This is more than any lead in steps.
-const winning_lead = 1000
+// A win counts as being this many steps ahead, which is more than a child can ever be.
+const steps_for_a_win = 1000
 
 // On some nights a wary child would wait for good, since all of its cover could be nudged away.
-const max_wary_wait_turns = 6
+const turns_of_patience = 6
 
 pub table Level | max_steps: Int     | nudges: Bool | is_wary: Bool {
   drowsy        | beats_per_turn - 1 | false        | false
@@ -19,12 +19,14 @@ pub table Level | max_steps: Int     | nudges: Bool | is_wary: Bool {
   sly           | beats_per_turn     | true         | true
 }
 
-// What an action settles by the end of the other child's next turn, from worst to best.
-type Outlook = sure_loss | open | sure_win
+// No number of steps makes up for a sure win that's passed up or given away, so those come first.
+data Worth { wins: Bool, avoids_loss: Bool, steps_ahead: Int }
 
-// The level that Pip plays its next turn at.
-pub fn Level.after(self, history: History) -> Level {
-  if self is :sly and history.has_pip_stalled(max_wary_wait_turns) { :bold } else { self }
+Worth is Ordered
+
+// The level that Pip is about to choose at. Sly Pip loses patience for as long as it's stalled.
+pub fn Level.bold_if_out_of_patience(self, history: History) -> Level {
+  if self is :sly and history.has_pip_stalled(turns_of_patience) { :bold } else { self }
 }
 
 pub fn choose(race: Race, level: Level) -> Action {
@@ -59,23 +61,23 @@ pub fn choose(race: Race, level: Level) -> Action {
   choice
 }
 
-// No lead in steps makes up for a win that's passed up or given away, so the outlook comes first.
-fn worth(race: Race, action: Action, level: Level) -> (Int, Int) {
-  (Int(outlook(race, action)), promised_lead(race, action, level))
+fn worth(race: Race, action: Action, level: Level) -> Worth {
+  wins = is_sure_win(race, action)
+  Worth {
+    wins,
+    avoids_loss: wins or not is_sure_loss(race, action),
+    steps_ahead: promised_steps_ahead(race, action, level),
+  }
 }
 
-fn outlook(race: Race, action: Action) -> Outlook {
-  if is_sure_win(race, action) { return :sure_win }
-
-  next = race.after(action)
+// Whether this action lets the other child win, at once or by a sure win on their next turn.
+fn is_sure_loss(race: Race, action: Action) -> Bool {
   other = race.chooser().other()
-  is_lost = match next.ending() {
-    some(ending) => ending == :won_by(other)
-    none => quiet_routes(next.house, next.child(other).place, next.beat)
-      .any(found => found.end.is_home() and is_sure_win(next, :creep(found.route)))
-  }
+  next = race.after(action)
+  if next.ending() is some(ending) { return ending == :won_by(other) }
 
-  if is_lost { :sure_loss } else { :open }
+  quiet_routes(next.house, next.child(other).place, next.beat)
+    .any(found => found.end.is_home() and is_sure_win(next, :creep(found.route)))
 }
 
 // Whether this action has the chooser home first within the turn, whatever the other child does.
@@ -86,20 +88,20 @@ fn is_sure_win(race: Race, action: Action) -> Bool {
 
   until = race.beat + beats_per_turn
   best_reach(next, me, until) >= finish_distance
-    and lead(next, me, until) > 0
+    and steps_ahead(next, me, until) > 0
     and exposing_nudges(next).is_empty()
 }
 
-// The lead that this action promises the chooser by the end of the forecast. A wary child assumes
-// that the other will answer with the most damaging nudge.
-fn promised_lead(race: Race, action: Action, level: Level) -> Int {
+// How many steps ahead this action can put the chooser by the end of the forecast. A wary child
+// assumes that the other will answer with the most damaging nudge.
+fn promised_steps_ahead(race: Race, action: Action, level: Level) -> Int {
   me = race.chooser()
   until = race.beat + forecast_beats
   next = race.after(action)
-  var worst = lead(next, me, until)
+  var worst = steps_ahead(next, me, until)
   if level.is_wary and next.ending() is none {
     for room in exposing_nudges(next) {
-      worst = min(worst, lead(next.after(:nudge(room)), me, until))
+      worst = min(worst, steps_ahead(next.after(:nudge(room)), me, until))
     }
   }
 
@@ -117,9 +119,9 @@ fn lateness(route: Route) -> Int {
 }
 
 // How many steps ahead this child can be by the beat `until`, if nobody nudges.
-fn lead(race: Race, who: Who, until: Beat) -> Int {
+fn steps_ahead(race: Race, who: Who, until: Beat) -> Int {
   match race.ending() {
-    some(:won_by(winner)) => if winner == who { winning_lead } else { -winning_lead }
+    some(:won_by(winner)) => if winner == who { steps_for_a_win } else { -steps_for_a_win }
     some(:tie) => 0
     none => best_reach(race, who, until) - best_reach(race, who.other(), until)
   }

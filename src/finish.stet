@@ -13,6 +13,7 @@ pub data Finishes { player: Beat, rival: Beat }
 // here is on that board already, or can cross to it under the same snore.
 data Front { distance: Distance, in_a: Bool, in_b: Bool }
 
+// How many beats sooner than Pip the player could be home.
 pub fn Finishes.lead(self) -> Int { @rival - @player }
 
 pub fn best_finishes(race: Race) -> Finishes {

@@ -12,6 +12,11 @@ import ./rules { is_covered }
 // home.
 const max_vain_nudges = 5
 
+// No lead makes up for a race that's lost, so stopping Pip's winning steps comes first.
+data Worth { avoids_loss: Bool, lead: Int }
+
+Worth is Ordered
+
 pub fn hint(history: History, level: Level) -> Action {
   claim if result is :creep(route) { is_safe(history.race, route, level) }
   claim if result is :nudge(room) { not history.race.house.rooms[room].is_awake }
@@ -47,9 +52,11 @@ pub fn hint(history: History, level: Level) -> Action {
   choice
 }
 
-// No lead makes up for a race that's lost, so stopping Pip's winning steps comes first.
-fn worth(race: Race, action: Action) -> (Bool, Int) {
-  (race.after(action).ending() != :won_by(:rival), lead_after(race, action))
+fn worth(race: Race, action: Action) -> Worth {
+  Worth {
+    avoids_loss: race.after(action).ending() != :won_by(:rival),
+    lead: lead_after(race, action),
+  }
 }
 
 fn best_safe_route(race: Race, level: Level) -> QuietRoute {

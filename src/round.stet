@@ -25,7 +25,7 @@ pub fn play_round(edit history: History, action: Action, level: Level) -> List<T
   first_half = play_and_tell(edit history, action)
   if history.race.ending() is not none { return first_half }
 
-  answer = computer.choose(history.race, level.after(history))
+  answer = computer.choose(history.race, level.bold_if_out_of_patience(history))
   first_half + play_and_tell(edit history, answer)
 }
 
