@@ -8,6 +8,10 @@ import ./house {
 import ./rhythm { Beat, common_cycle }
 import ./rules { can_get_home, destination, is_heard }
 
+// Each step forward may have to wait for a chorus, and so may a crossing before it. No night that's
+// played needs longer.
+pub const longest_way_beats = 2 * common_cycle * finish_distance
+
 pub proof fn choruses_lead_home(house: House, from: Place, beat: Beat, until: Beat) {
   require house.has_usual_rhythms(), house.is_passable()
   require until >= beat + common_cycle * steps_left(house, from)

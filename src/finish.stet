@@ -1,10 +1,10 @@
 // How soon each child could be home, if nobody nudged again.
+import ./chorus { longest_way_beats }
 import ./course { Distance, Move, Place, finish_distance }
 import ./house { House, Side }
 import ./race { Race, Who }
 import ./rhythm { Beat }
 import ./rules { can_get_home, destination, is_heard }
-import ./way_home { longest_way_beats }
 
 pub data Finishes { player: Beat, rival: Beat }
 

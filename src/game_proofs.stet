@@ -1,11 +1,11 @@
 // What holds of whole games, whatever has been typed. None of this is built.
 part of game
 
-import ./chorus { choruses_lead_home }
+import ./chorus { choruses_lead_home, longest_way_beats }
 import ./race { Action, Who, was_heard }
 import ./rhythm { Beat }
 import ./rules { can_get_home }
-import ./way_home { has_way_home, longest_way_beats, patient_beats, steady_rooms_lead_home }
+import ./steady_rooms { patient_beats, patient_child_gets_home, steady_rooms_lead_home }
 
 // Whether this is all of the game as it stood just before that turn of the later one.
 spec fn Game.is_just_before(self, turn: Int, later: Game) -> Bool {
@@ -16,19 +16,20 @@ spec fn Game.is_just_before(self, turn: Int, later: Game) -> Bool {
     and @has_quit == later.has_quit
 }
 
-// Whatever has been typed so far, both children have a quiet way to the pantry and back.
-pub proof fn there_is_always_a_way_home(game: Game, who: Who) {
+// With nobody awake, both children have a quiet way to the pantry and back, whatever has been
+// typed.
+pub proof fn a_usual_night_has_a_way_home(game: Game, who: Who) {
   spec race = game.history.race
 
   require not race.house.has_somebody_awake(), Beat.of(race.beat + patient_beats) is not none
 
-  claim has_way_home(race.house, race.child(who).place, race.beat)
+  claim patient_child_gets_home(race.house, race.child(who).place, race.beat)
 
   steady_rooms_lead_home(race.house, race.child(who).place, race.beat)
 }
 
 // The same goes for a night with somebody awake, though the waits may be longer.
-pub proof fn lying_awake_leaves_a_way_home(game: Game, who: Who) {
+pub proof fn a_harder_night_has_a_way_home(game: Game, who: Who) {
   spec race = game.history.race
   spec until = race.beat + longest_way_beats
 

@@ -1,8 +1,9 @@
-// The proof that there's always a quiet way to the pantry and back. A patient child keeps to each
-// floor's steady room, and only steps as that room's own sleeper begins a snore.
+// The proof that there's a quiet way to the pantry and back on a night with nobody awake. A patient
+// child keeps to each floor's steady room, and only steps as that room's own sleeper begins a
+// snore. chorus.stet has the proof for the other nights.
 import ./course { Move, Place, finish_distance, steps_per_floor }
 import ./house { Floor, House, Side, floor_count, room_at }
-import ./rhythm { Beat, common_cycle }
+import ./rhythm { Beat }
 import ./rules { destination, end_of, is_covered, is_heard }
 
 const longest_cycle = 9
@@ -10,12 +11,8 @@ const longest_cycle = 9
 // Each step may wait out a cycle, and one extra step may be needed to cross to the steady room.
 pub const patient_beats = longest_cycle * (finish_distance + 1)
 
-// With somebody awake, a step may have to wait for several snores to meet, and so may a crossing
-// before it.
-pub const longest_way_beats = 2 * common_cycle * finish_distance
-
 // Whether the patient child gets home from here unheard. The clock has to have that long to run.
-pub spec fn has_way_home(house: House, from: Place, beat: Beat) -> Bool {
+pub spec fn patient_child_gets_home(house: House, from: Place, beat: Beat) -> Bool {
   moves = patient_moves(house, from, beat, patient_beats)
   is_covered(house, from, moves, beat) and end_of(house, from, moves, beat).is_home()
 }
@@ -23,7 +20,7 @@ pub spec fn has_way_home(house: House, from: Place, beat: Beat) -> Bool {
 pub proof fn steady_rooms_lead_home(house: House, from: Place, beat: Beat) {
   require house.has_steady_rooms(), Beat.of(beat + patient_beats) is not none
 
-  claim has_way_home(house, from, beat)
+  claim patient_child_gets_home(house, from, beat)
 
   patience_pays(house, from, beat, patient_beats)
 }
