@@ -3,7 +3,7 @@
 // can wait for one before each step.
 import ./course { Distance, Place, finish_distance, steps_per_floor }
 import ./house {
-  House, RoomId, Side, boards_per_room, combined_snoring, combined_volume, floor_count, room_count,
+  House, RoomId, Side, boards_per_room, combined_snoring, combined_loudest, floor_count, room_count,
 }
 import ./rhythm { Beat, common_cycle }
 import ./rules { can_get_home, destination, is_heard }
@@ -67,7 +67,7 @@ proof fn nobody_passes(house: House, gap: Int, from: Place, beat: Int, until: In
 spec fn is_coverable(house: House, distance: Int, side: Side) -> Bool {
   at = Distance.of(distance) else return true
   board = Place { distance: at, side }.board() else return true
-  house.rooms[board.room].creaks[board.column] <= combined_volume(house, board.room)
+  house.rooms[board.room].creaks[board.column] <= combined_loudest(house, board.room)
 }
 
 spec fn is_open(house: House, distance: Int, side: Side) -> Bool {
@@ -116,7 +116,7 @@ proof fn waiting_is_quiet(house: House, from: Place, beat: Beat, later: Beat, un
 
 spec fn is_chorus(house: House, beat: Beat) -> Bool {
   every room: RoomId {
-    combined_snoring(house, room, beat) == combined_volume(house, room)
+    combined_snoring(house, room, beat) == combined_loudest(house, room)
   }
 }
 

@@ -53,19 +53,37 @@ pub fn Room.snore(self, beat: Beat) -> Loudness {
   @rhythm.snore(beat)
 }
 
-// The combined snoring in a room: its own sleeper's, and half of each one's in an adjoining room.
+// What the sleeper adds on a beat when they snore. That's the rhythm's volume, except that somebody
+// who's awake keeps their rhythm and adds nothing.
+fn Room.loudest_snore(self) -> Loudness {
+  if @is_awake { 0 } else { @rhythm.volume }
+}
+
+// The combined snoring in a room on this beat.
 pub fn House.snoring(self, room: RoomId, beat: Beat) -> Int {
   claim result == combined_snoring(self, room, beat)
 
-  var total: Int = @rooms[room].snore(beat)
+  @combine(room, source => source.snore(beat))
+}
+
+// The combined snoring in a room on a beat when everyone who's asleep snores.
+pub fn House.loudest_snoring(self, room: RoomId) -> Int {
+  claim result == combined_loudest(self, room)
+
+  @combine(room, source => source.loudest_snore())
+}
+
+// A room has all of its own sleeper's snore, and half of each one's in an adjoining room.
+fn House.combine(self, room: RoomId, snore: fn(Room) -> Loudness) -> Int {
+  var total: Int = snore(@rooms[room])
   for other in 0..room_count {
-    if adjoins(room, other) { total += @rooms[other].snore(beat) / 2 }
+    if adjoins(room, other) { total += snore(@rooms[other]) / 2 }
   }
 
   total
 }
 
-// The same sum for claims, with each neighbor named.
+// The same two sums for claims, with each neighbor named.
 pub spec fn combined_snoring(house: House, room: RoomId, beat: Beat) -> Int {
   own = house.rooms[room].snore(beat)
   beside = house.rooms[if room % 2 == 0 { room + 1 } else { room - 1 }].snore(beat)
@@ -74,27 +92,11 @@ pub spec fn combined_snoring(house: House, room: RoomId, beat: Beat) -> Int {
   own + beside / 2 + above / 2 + below / 2
 }
 
-// The snoring in a room on a beat when everyone who's asleep snores.
-pub fn House.loudest_snoring(self, room: RoomId) -> Int {
-  claim result == combined_volume(self, room)
-
-  var total: Int = @rooms[room].volume()
-  for other in 0..room_count {
-    if adjoins(room, other) { total += @rooms[other].volume() / 2 }
-  }
-
-  total
-}
-
-fn Room.volume(self) -> Loudness {
-  if @is_awake { 0 } else { @rhythm.volume }
-}
-
-pub spec fn combined_volume(house: House, room: RoomId) -> Int {
-  beside = house.rooms[if room % 2 == 0 { room + 1 } else { room - 1 }].volume()
-  above = if room >= 2 { house.rooms[room - 2].volume() } else { 0 }
-  below = if room + 2 < room_count { house.rooms[room + 2].volume() } else { 0 }
-  house.rooms[room].volume() + beside / 2 + above / 2 + below / 2
+pub spec fn combined_loudest(house: House, room: RoomId) -> Int {
+  beside = house.rooms[if room % 2 == 0 { room + 1 } else { room - 1 }].loudest_snore()
+  above = if room >= 2 { house.rooms[room - 2].loudest_snore() } else { 0 }
+  below = if room + 2 < room_count { house.rooms[room + 2].loudest_snore() } else { 0 }
+  house.rooms[room].loudest_snore() + beside / 2 + above / 2 + below / 2
 }
 
 // A steady room's own sleeper can cover any of its boards.
@@ -123,8 +125,8 @@ pub spec fn House.has_usual_rhythms(self) -> Bool {
 // Whether the room's loudest snoring covers both this board and the next.
 pub spec fn House.covers_pair(self, room: RoomId, column: Int) -> Bool {
   0 <= column < boards_per_room - 1
-    and @rooms[room].creaks[column] <= combined_volume(self, room)
-    and @rooms[room].creaks[column + 1] <= combined_volume(self, room)
+    and @rooms[room].creaks[column] <= combined_loudest(self, room)
+    and @rooms[room].creaks[column + 1] <= combined_loudest(self, room)
 }
 
 pub spec fn House.is_passable(self) -> Bool {
