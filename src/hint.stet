@@ -41,6 +41,14 @@ pub fn hint(history: History, level: Level) -> Action {
   // The rooms are numbered down the chart, so a tie stays with the route or the higher sleeper.
   var greatest = worth(race, choice)
   for room in 0..room_count {
+    // Saying what's been settled so far spares the prover a long search.
+    invariant greatest.avoids_loss == (race.after(choice).ending() != :won_by(:rival))
+    invariant every earlier in 0..room {
+      greatest.avoids_loss
+        or race.house.rooms[earlier].is_awake
+        or race.after(:nudge(earlier)).ending() == :won_by(:rival)
+    }
+
     if race.house.rooms[room].is_awake { continue }
     nudge_worth = worth(race, :nudge(room))
     if nudge_worth > greatest {
