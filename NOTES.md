@@ -49,7 +49,8 @@
 
 ### Pip
 - Pip always takes a win that it can finish this turn and that nothing can stop. If its level
-  allows, it keeps the player from having such a win on the next turn.
+  allows, it keeps the player from having such a win on the next turn, where a route or a nudge that
+  has the player heard would do that.
 - Sly Pip doesn't lose patience before it has had six turns, and beats 0 and 1 aren't a turn.
 
 ### Best finishes and hints
