@@ -140,7 +140,7 @@ pub fn Race.after(self, action: Action) -> Race {
   next
 }
 
-// What would happen on the way there.
+// What would happen on the way there. This is for claims, which have no race to edit.
 pub fn Race.events_of(self, action: Action) -> List<Event> {
   var next = copy self
   next.play(action)
